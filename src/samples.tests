@@ -1,0 +1,19 @@
+// Values that several modules' tests build their inputs from.
+import ./geometry { MapBounds, map_bounds, map_reach, point }
+
+pub type MapCoordinate = Int where -map_reach <= it <= map_reach
+pub type Corner = (MapCoordinate, MapCoordinate, MapCoordinate)
+
+pub fn box_between(a: Corner, b: Corner) -> MapBounds {
+  low = point(min(a.0, b.0), min(a.1, b.1), min(a.2, b.2))
+  high = point(max(a.0, b.0), max(a.1, b.1), max(a.2, b.2))
+  map_bounds(low, high) else panic("both corners are on the map")
+}
+
+// Returns a box with equal edges. All the arguments are in metres.
+pub fn block(x: Int, y: Int, z: Int, edge: Int) -> MapBounds {
+  box_between(
+    (1000 * x, 1000 * y, 1000 * z),
+    (1000 * (x + edge), 1000 * (y + edge), 1000 * (z + edge)),
+  )
+}
