@@ -3,10 +3,17 @@
 // All cubes come from one fixed grid, and are numbered depth first, so a cube and everything below
 // it have consecutive numbers. A store's root is just one of these cubes. When it grows outward,
 // every cube keeps its number, and so no object has to be re-filed.
+part proofs/cubes
+
 import ./geometry { Bounds, MapBounds, Point, point }
 
 const top_level = 20
 const smallest_side = 1 << 15  // about 33 m
+const grid_side = smallest_side << top_level
+
+// The origin lies a third of the way along the grid, which is well inside a cube at every level.
+// In the middle, two signs on either side of it would need the top cube as their root.
+const grid_start = -grid_side / 3
 
 pub type Level = Int where 0 <= it <= top_level
 type Octant = Int where 0 <= it < 8
@@ -22,19 +29,38 @@ const tree_sizes = [
 pub type CubeNumber = Int where 0 <= it < tree_sizes[top_level]
 
 pub type Cube { pub readonly number: CubeNumber, pub readonly level: Level, corner: Point }
+  claim @number + tree_sizes[@level] <= tree_sizes[top_level]
+  claim grid_start <= min(@corner.x, min(@corner.y, @corner.z))
+  claim max(@corner.x, max(@corner.y, @corner.z)) + @side() <= grid_start + grid_side
 
-// The origin lies a third of the way along the grid, which is well inside a cube at every level.
-// In the middle, two signs on either side of it would need the top cube as their root.
 pub fn Cube.top() -> Cube {
-  start = -(smallest_side << top_level) / 3
-  Cube { number: 0, level: top_level, corner: point(start, start, start) }
+  Cube { number: 0, level: top_level, corner: point(grid_start, grid_start, grid_start) }
 }
 
 pub fn Cube.numbered(number: CubeNumber) -> Cube {
+  claim result.number == number and result.is_on_grid()
+
   var cube = Cube.top()
-  while cube.number != number { cube = cube.child_toward(number) }
+  while cube.number != number {
+    invariant cube.spans(number) and cube.is_on_grid()
+
+    proof child_is_on_grid(cube, cube.octant_toward(number))
+    cube = cube.child_toward(number)
+  }
+
   cube
 }
+
+// The cube with this number, among those that `above` spans.
+pub spec fn found_below(above: Cube, number: Int) -> Cube {
+  decreases above.level
+
+  if number == above.number or not above.spans(number) { return above }
+  found_below(above.child_toward(number), number)
+}
+
+// Whether this is the cube that its number stands for. Only the number is saved.
+pub spec fn Cube.is_on_grid(self) -> Bool { found_below(Cube.top(), @number) == self }
 
 pub fn Cube.side(self) -> Int { smallest_side << @level }
 
@@ -72,43 +98,99 @@ fn Cube.child(self, octant: Octant) -> Cube {
   }
 }
 
-fn Cube.child_toward(self, number: Int) -> Cube {
+fn Cube.octant_toward(self, number: Int) -> Octant {
   require @spans(number), number != @number
+  claim @level > 0 and @child(result).spans(number)
+  claim every octant: Octant {
+    if @child(octant).spans(number) { octant == result }
+  }
 
-  @child((number - @number - 1) / tree_sizes[@level - 1])
+  (number - @number - 1) / tree_sizes[@level - 1]
 }
 
-fn Cube.child_around(self, spot: Point) -> Cube {
-  require @level > 0
+fn Cube.child_toward(self, number: Int) -> Cube {
+  require @spans(number), number != @number
+  claim result.spans(number) and result.level == @level - 1
+  claim @number < result.number and result.last_number() <= @last_number()
 
+  @child(@octant_toward(number))
+}
+
+fn Cube.octant_around(self, spot: Point) -> Octant {
   half = @side() / 2
   within = spot.minus(@corner)
-  @child(Int(within.x >= half) + 2 * Int(within.y >= half) + 4 * Int(within.z >= half))
+  Int(within.x >= half) + 2 * Int(within.y >= half) + 4 * Int(within.z >= half)
+}
+
+spec fn Cube.surrounds(self, spot: Point) -> Bool {
+  @corner.is_at_most(spot)
+    and spot.x < @corner.x + @side()
+    and spot.y < @corner.y + @side()
+    and spot.z < @corner.z + @side()
 }
 
 // Returns the cube to file a box in: the smallest one around its center that's at least twice as
 // long as the box. A cube just as long would hold it too, but might leave it no room to move.
 pub fn home_of(bounds: MapBounds) -> Cube {
+  claim result.holds(bounds) and result.is_on_grid()
+
+  // It can then move 8 m, or half its own length, in any direction and stay in this cube.
+  claim every moved: MapBounds {
+    if is_nudge(bounds, moved) { result.holds(moved) }
+  }
+
   center = bounds.center()
   edge = bounds.longest_edge()
   var cube = Cube.top()
-  while cube.level > 0 and cube.side() >= 4 * edge { cube = cube.child_around(center) }
+  while cube.level > 0 and cube.side() >= 4 * edge {
+    invariant cube.is_on_grid() and cube.surrounds(center)
+    invariant cube == Cube.top() or cube.side() >= 2 * edge
+
+    octant = cube.octant_around(center)
+    proof child_is_on_grid(cube, octant)
+    cube = cube.child(octant)
+  }
+
   cube
+}
+
+// Whether no face has moved outward by more than 8 m, or by half the box's length if that's more.
+spec fn is_nudge(from: Bounds, to: Bounds) -> Bool {
+  room = max(8000, from.longest_edge() / 2)
+  from.low.x - to.low.x <= room
+    and to.high.x - from.high.x <= room
+    and from.low.y - to.low.y <= room
+    and to.high.y - from.high.y <= room
+    and from.low.z - to.low.z <= room
+    and to.high.z - from.high.z <= room
 }
 
 // Returns the cube for an object that was filed in `current`, and now has these bounds.
 pub fn home_after_move(current: Cube, bounds: MapBounds) -> Cube {
+  claim result.holds(bounds)
+  claim if current.holds(bounds) { result == current }
+  claim if current.is_on_grid() { result.is_on_grid() }
+
   if current.holds(bounds) { current } else { home_of(bounds) }
 }
 
 // Returns the smallest cube that spans both the root and another cube.
 pub fn grown_root(root: Cube, other: Cube) -> Cube {
+  claim result.spans(other.number)
+  claim every number: Int {
+    if root.spans(number) { result.spans(number) }
+  }
+
   if root.spans(other.number) { return root }
 
   var cube = Cube.top()
   while cube.number != other.number {
+    invariant cube.spans(other.number)
+      and cube.spans(root.number)
+      and cube.spans(root.last_number())
+
     next = cube.child_toward(other.number)
-    if not next.spans(root.number) { break }
+    if not (next.spans(root.number) and next.spans(root.last_number())) { break }
     cube = next
   }
 
