@@ -1,0 +1,172 @@
+// A store's folder, seen as numbered pages. Changes stay in memory until `commit` makes all of them
+// at once, so dropping a Pager abandons them.
+import bytes { Bytes }
+import io
+import ./journal { Journal }
+import ./page { Page, PageNumber, damaged_page, page_size }
+
+// Page 0 holds this. Each free page holds a FreeLink to the next one.
+data FileHeader { page_count: PageNumber, first_free: PageNumber? = none }
+data FreeLink { next: PageNumber? }
+
+FileHeader is Bytes { is_saved = true }
+FreeLink is Bytes { is_saved = true }
+
+pub type Access = reading | writing
+
+pub type Pager {
+  folder: Path,
+  lock: io.Lock,
+  file: io.File,
+  saved_header: FileHeader,
+  header: FileHeader,
+  cache: Map<PageNumber, Page>,
+  changed: Set<PageNumber> = Set(),
+}
+
+// `delay` says why the change is still only in the journal. It's safe there, and readers see it.
+pub data Commit { page_count: Size, delay: io.Error? = none }
+
+// Saving the journal failed, which can leave the whole change made or none of it.
+pub data Unconfirmed { cause: io.Error }
+
+fn pages_path(folder: Path) -> Path { "{folder}/pages" }
+fn journal_path(folder: Path) -> Path { "{folder}/journal" }
+
+fn FileHeader.page(self) -> Page { Page { kind: :file_header, body: bytes.encode(self) } }
+
+// Makes a store whose pages are numbered from 1.
+pub fn create(folder: Path, pages: [Page]) {
+  io.make_folders(folder)
+  _lock = io.lock("{folder}/")
+
+  // Another store's journal would be applied to the new one.
+  if io.exists(journal_path(folder)) { fail io.error(journal_path(folder), :exists) }
+
+  var images = FileHeader { page_count: pages.size + 1 }.page().image(0)
+  for index, content in pages { images.append(content.image(index + 1)) }
+  io.save_new(pages_path(folder), images)
+}
+
+// Waits until there's no writer, and if this is a writer, no reader either.
+pub fn open(folder: Path, access: Access) -> Pager {
+  lock = io.lock("{folder}/", shared: access == :reading)
+  file = match access {
+    :reading => io.open(pages_path(folder))
+    :writing => io.open_to_write(pages_path(folder), create: false)
+  }
+
+  // A reader leaves an interrupted change for the next writer, and reads it from the journal.
+  var cache = Map<PageNumber, Page>()
+  if journal.load(journal_path(folder)) is some(interrupted) {
+    match access {
+      :reading => cache = Map.of_pairs(interrupted.pages)
+      :writing => recover(folder, file, interrupted)
+    }
+  }
+
+  first = cache.get(0) else read_page(file, 0)
+  header = bytes.try_decode<FileHeader>(first.body) else fail damaged_page(0, "isn't a header")
+  Pager { folder, lock, file, saved_header: header, header, cache }
+}
+
+fn recover(folder: Path, file: io.File, interrupted: Journal) {
+  claim before finish(_, _, _) { io.sync_parent returned _ }
+
+  // Its writer may have been killed before the journal's name was durable.
+  io.sync_parent(journal_path(folder))
+  finish(folder, file, interrupted)
+}
+
+fn finish(folder: Path, file: io.File, change: Journal) {
+  claim before io.remove(_, _) { Journal.apply returned _ }
+
+  change.apply(file)
+
+  // If a power cut brings the journal back, it's just applied again.
+  io.remove(journal_path(folder), durable: false)
+}
+
+fn read_page(file: io.File, number: PageNumber) -> Page {
+  image = file.read_exact(number * page_size, page_size)
+    else fail damaged_page(number, "is past the end of the file")
+  (written_as, content) = page.from_image(image) else fail damaged_page(number, "is corrupt")
+  if written_as != number { fail damaged_page(number, "holds page {written_as}") }
+
+  content
+}
+
+pub fn Pager.page_count(self) -> PageNumber { @header.page_count }
+
+// Returns a copy of a page without caching it, so that a scan of any size needs little memory.
+pub fn Pager.peek(self, number: PageNumber) -> Page {
+  @cache.get(number) else read_page(@file, number)
+}
+
+fn Pager.load(edit self, number: PageNumber) {
+  if not @cache.has(number) { @cache[number] = read_page(@file, number) }
+}
+
+// Caches a page, and lends it to `look`.
+pub fn Pager.inspect<T: Owned, E>(edit self, number: PageNumber, look: fn(Page) -> T fails E) -> T {
+  @load(number)
+  look(@cache[number])
+}
+
+pub fn Pager.change(edit self, number: PageNumber) -> edit Page fails io.Error | page.Damaged {
+  @load(number)
+  @changed.add(number)
+  @cache[number]
+}
+
+pub fn Pager.put(edit self, number: PageNumber, take content: Page) {
+  @cache[number] = content
+  @changed.add(number)
+}
+
+// Puts the content in a free page, or else at the end of the file.
+pub fn Pager.allocate(edit self, take content: Page) -> PageNumber {
+  number = @header.first_free else @header.page_count
+  if @header.first_free is none {
+    @header.page_count += 1
+  } else {
+    @header.first_free = @free_page_after(number)
+  }
+
+  @put(number, content)
+  number
+}
+
+pub fn Pager.release(edit self, number: PageNumber) {
+  @put(number, Page { kind: :free, body: bytes.encode(FreeLink { next: @header.first_free }) })
+  @header.first_free = number
+}
+
+fn Pager.free_page_after(self, number: PageNumber) -> PageNumber? {
+  content = @peek(number)
+  link = if content.kind == :free { bytes.try_decode<FreeLink>(content.body) } else { none }
+  (link else fail damaged_page(number, "is listed as free, but isn't")).next
+}
+
+// If this returns, the change is durable.
+pub fn Pager.commit(take self) -> Commit {
+  claim before finish(_, _, _) { Journal.save returned _ }
+  claim if succeeds and result.page_count > 0 { Journal.save returned _ }
+
+  if @header != @saved_header { @put(0, @header.page()) }
+  if @changed.is_empty() { return Commit { page_count: 0 } }
+
+  pages = @changed.keys().sorted().map(number => {
+    (number, @cache.swap_remove(number) else panic("a changed page is cached"))
+  })
+
+  change = Journal { old_page_count: @saved_header.page_count, pages }
+  change.save(journal_path(@folder)) catch cause { fail Unconfirmed { cause } }
+
+  // The change has happened now. To report a failure would make the caller move its group twice.
+  finish(@folder, @file, change) catch delay {
+    return Commit { page_count: change.pages.size, delay }
+  }
+
+  Commit { page_count: change.pages.size }
+}

@@ -1,0 +1,106 @@
+import system { FakeDisk }
+import ./page { Damaged }
+
+with Fs, Disk, FileInfo, FileControl = FakeDisk.new()
+
+fn marked(mark: u8) -> Page { Page { kind: :summary, body: [mark] } }
+
+// Returns the mark of each page after the header.
+fn marks() -> List<u8> {
+  pages = open("map", :reading)
+  List.filled_by(pages.page_count() - 1, index => pages.peek(index + 1).body[0])
+}
+
+// Changes the marks from 1, 2 to 3, 4, 5.
+fn change_all() -> Commit {
+  var pages = open("map", :writing)
+  pages.put(1, marked(3))
+  pages.change(2).body[0] = 4
+  _ = pages.allocate(marked(5))
+  pages.commit()
+}
+
+// Leaves that change in the journal, with the page file as it was.
+fn interrupt_change() {
+  pages = [(0, FileHeader { page_count: 4 }.page()), (1, marked(3)), (2, marked(4)), (3, marked(5))]
+  Journal {
+    old_page_count: 3,
+    pages: pages.map(((number, content)) => (PageNumber(number), content)),
+  }.save("map/journal")
+}
+
+test "a commit saves its pages, and leaves no journal" {
+  create("map", [marked(1), marked(2)])
+  expect change_all() == Commit { page_count: 4 }
+  expect marks() == [3, 4, 5] and not io.exists("map/journal")
+}
+
+test "changes that aren't committed are dropped" {
+  create("map", [marked(1)])
+  var pages = open("map", :writing)
+  pages.put(1, marked(9))
+  _ = take pages
+  expect marks() == [1]
+}
+
+test "free pages are used again before the file grows" {
+  create("map", [marked(1), marked(2)])
+  var pages = open("map", :writing)
+  pages.release(1)
+  pages.release(2)
+  _ = pages.commit()
+
+  var later = open("map", :writing)
+  expect List.filled_by(3, _ => later.allocate(marked(0))) == [2, 1, 3]
+}
+
+test "a reader sees an interrupted change, and a writer finishes it" {
+  create("map", [marked(1), marked(2)])
+  interrupt_change()
+  expect marks() == [3, 4, 5] and io.exists("map/journal")
+  _ = open("map", :writing)
+  expect marks() == [3, 4, 5] and not io.exists("map/journal")
+}
+
+test "a power cut leaves all of a change or none, and all if it was confirmed" {
+  create("map", [marked(1), marked(2)])
+  Disk.power_loss_after = each(0..16)
+  var is_confirmed = true
+  _ = change_all() catch _ { is_confirmed = false }
+  Disk.restart(each(0..10))
+  Disk.power_loss_after = -1
+
+  seen = marks()
+  expect seen == [3, 4, 5] or (seen == [1, 2] and not is_confirmed)
+  _ = open("map", :writing)
+  expect marks() == seen
+}
+
+test "a damaged, misplaced or missing page is reported" {
+  create("map", [marked(1), marked(2)])
+  good = io.read("map/pages")
+  Fs.files["map/pages"][page_size + 16] = 9
+  expect marks() fails Damaged { problem: "page 1 is corrupt" }
+  Fs.files["map/pages"] = good[..2 * page_size] + good[page_size..2 * page_size]
+  expect marks() fails Damaged { problem: "page 2 holds page 1" }
+  Fs.files["map/pages"] = good[..2 * page_size]
+  expect marks() fails Damaged { problem: "page 2 is past the end of the file" }
+}
+
+test "no part of a damaged journal is applied" {
+  create("map", [marked(1), marked(2)])
+  before = io.read("map/pages")
+  interrupt_change()
+  kept = each(0, page_size, 4 * page_size, 5 * page_size - 1)
+  Fs.files["map/journal"].truncate(kept)
+  expect open("map", :writing) fails Damaged { problem: "the journal is corrupt" }
+  expect io.read("map/pages") == before
+}
+
+test "a new store doesn't replace an old one, or inherit its journal" {
+  create("map", [marked(1), marked(2)])
+  expect create("map", []) fails io.Error { reason: :exists, .. }
+  interrupt_change()
+  io.remove("map/pages")
+  expect create("map", []) fails io.Error { reason: :exists, .. }
+}
