@@ -1,0 +1,82 @@
+// A page of a B+ tree, whose body is a sorted run of records of one size. Each record is a key and
+// a value. In a branch, the value is a child's page number and the key is the least that the child
+// may hold. That goes for the first child too, so branches split and merge just as leaves do.
+import ./page { Kind, Page, PageNumber, max_body_size }
+
+pub type Key = (Int, Int)
+
+pub const least_key: Key = (Int.min_value(), Int.min_value())
+pub const greatest_key: Key = (Int.max_value(), Int.max_value())
+
+const key_size = 16
+
+// An object's value is its box, and the other kinds hold one number.
+fn record_size(node: Page) -> Int {
+  key_size + if node.kind == :objects { 48 } else { 8 }
+}
+
+pub fn count(node: Page) -> Int { node.body.size / record_size(node) }
+
+pub fn capacity(node: Page) -> Int { max_body_size / record_size(node) }
+
+pub fn is_overfull(node: Page) -> Bool { node.body.size > max_body_size }
+
+pub fn is_well_formed(node: Page, leaf_kind: Kind) -> Bool {
+  has_right_kind = if node.height == 0 {
+    node.kind == leaf_kind
+  } else {
+    node.kind == :branch and count(node) >= 2
+  }
+
+  has_right_kind and node.body.size % record_size(node) == 0
+}
+
+pub fn number_value(number: Int) -> [u8; 8] { u64.wrap(number).le_bytes() }
+
+pub fn number_at(bytes: [u8], at: Int) -> Int { Int.wrap(bytes.load_le64(at)) }
+
+pub fn key(node: Page, slot: Int) -> Key {
+  at = slot * record_size(node)
+  (number_at(node.body, at), number_at(node.body, at + 8))
+}
+
+pub fn value(node: Page, slot: Int) -> [u8] {
+  node.body[slot * record_size(node) + key_size..(slot + 1) * record_size(node)]
+}
+
+pub fn child(branch: Page, slot: Int) -> PageNumber {
+  PageNumber.of(number_at(value(branch, slot), 0))
+    else fail page.Damaged { problem: "a branch has an impossible page number" }
+}
+
+// Returns how many of the node's keys are at most `wanted`.
+pub fn rank(node: Page, wanted: Key) -> Int {
+  var low = 0, high = count(node)
+  while low < high {
+    middle = (low + high) / 2
+    if key(node, middle) <= wanted { low = middle + 1 } else { high = middle }
+  }
+
+  low
+}
+
+pub fn find(node: Page, wanted: Key) -> Int? {
+  slot = rank(node, wanted) - 1
+  if slot >= 0 and key(node, slot) == wanted { slot } else { none }
+}
+
+// Adds a record, or replaces the one with that key. Returns its slot.
+pub fn put(edit node: Page, new_key: Key, new_value: [u8]) -> Int {
+  record = concat([number_value(new_key.0), number_value(new_key.1), new_value])
+  existing = find(node, new_key)
+  slot = existing else rank(node, new_key)
+  at = slot * record_size(node)
+  node.body.replace_range(at, if existing is none { at } else { at + record.size }, record)
+  slot
+}
+
+// Moves the records from `slot` on to a new node.
+pub fn split_off(edit node: Page, slot: Int) -> Page {
+  at = slot * record_size(node)
+  Page { kind: node.kind, height: node.height, body: node.body.split_off(at) }
+}
