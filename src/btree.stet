@@ -82,6 +82,57 @@ fn Tree.push_root_down(self, edit pages: Pager) -> PageNumber {
   @root
 }
 
+// Returns false if there's no record with that key.
+pub fn Tree.remove(self, edit pages: Pager, key: Key) -> Bool {
+  (leaf, path) = @descend(edit pages, key)
+  slot = pages.inspect(leaf, content => node.find(content, key)) else return false
+  node.remove(edit pages.change(leaf), slot)
+
+  var shrunk = leaf
+  for turn in reverse path {
+    if not pages.inspect(shrunk, node.is_underfull) { return true }
+    @share_with_neighbor(edit pages, turn)
+    shrunk = turn.branch
+  }
+
+  @pull_root_up(edit pages)
+  true
+}
+
+// Merges a child with its neighbor, or evens the two out if they don't fit in one page.
+fn Tree.share_with_neighbor(self, edit pages: Pager, turn: Turn) {
+  parent = pages.peek(turn.branch)
+  right_slot = max(turn.slot, 1)
+  left_number = node.child(parent, right_slot - 1)
+  right_number = node.child(parent, right_slot)
+  var left = pages.peek(left_number)
+  right = pages.peek(right_number)
+  @verify(left_number, left, parent.height)
+  @verify(right_number, right, parent.height)
+
+  left.body.extend(right.body)
+  node.remove(edit pages.change(turn.branch), right_slot)
+  if node.is_overfull(left) {
+    half = node.split_off(edit left, node.count(left) / 2)
+    _ = node.put(edit pages.change(turn.branch), node.key(half, 0), node.number_value(right_number))
+    pages.put(right_number, half)
+  } else {
+    pages.release(right_number)
+  }
+
+  pages.put(left_number, left)
+}
+
+// If the root has just one child, that child takes its place.
+fn Tree.pull_root_up(self, edit pages: Pager) {
+  root = pages.peek(@root)
+  if root.height == 0 or node.count(root) > 1 { return }
+
+  only_child = node.child(root, 0)
+  pages.put(@root, pages.peek(only_child))
+  pages.release(only_child)
+}
+
 // Visits records in order, and skips any page whose range of keys isn't wanted. Both ends of a
 // range are included.
 pub fn Tree.scan<E>(
@@ -115,6 +166,41 @@ fn Tree.scan_node<E>(
     child_end = if slot + 1 < count { node.key(content, slot + 1) } else { end }
     if is_wanted(start, child_end) {
       @scan_node(pages, node.child(content, slot), content.height, child_end, is_wanted, visit)
+    }
+  }
+}
+
+// Verifies the tree's order and fullness, and returns the numbers of its pages.
+pub fn Tree.check(self, pages: Pager) -> List<PageNumber> {
+  var numbers = List<PageNumber>()
+  @check_node(pages, @root, none, (least_key, greatest_key), edit numbers)
+  numbers
+}
+
+fn Tree.check_node(
+  self,
+  pages: Pager,
+  number: PageNumber,
+  parent_height: u8?,
+  range: (Key, Key),
+  edit numbers: List<PageNumber>,
+) {
+  content = pages.peek(number)
+  @verify(number, content, parent_height)
+  numbers.push(number)
+  if parent_height is not none and node.is_underfull(content) {
+    fail damaged_page(number, "is nearly empty")
+  }
+
+  keys = List.filled_by(node.count(content), slot => node.key(content, slot)) + [range.1]
+  starts_well = if content.height == 0 { keys[0] >= range.0 } else { keys[0] == range.0 }
+  if not starts_well { fail damaged_page(number, "starts with the wrong key") }
+
+  for slot in 0..node.count(content) {
+    if keys[slot] >= keys[slot + 1] { fail damaged_page(number, "has keys out of order") }
+    if content.height > 0 {
+      child_range = (keys[slot], keys[slot + 1])
+      @check_node(pages, node.child(content, slot), content.height, child_range, edit numbers)
     }
   }
 }

@@ -83,3 +83,59 @@ test "a branch that leads back to itself is reported" {
   expect tree.get(edit pages, (0, 0)) fails Damaged { problem: "page 1 doesn't belong in its tree" }
   expect scanned(pages) fails Damaged { problem: "page 1 doesn't belong in its tree" }
 }
+
+fn expect_sound(pages: Pager) { pages.check_usage(tree.check(pages)) }
+
+test "a tree that's emptied shrinks to its root, and reuses its pages" {
+  var pages = empty_tree()
+  numbers = shuffled(12_000, 1)
+  fill(edit pages, numbers)
+  page_count = pages.page_count()
+  for index, number in each(numbers.sorted(), numbers.sorted().reversed(), shuffled(12_000, 2)) {
+    expect tree.remove(edit pages, (number, 0))
+    if index % 1000 == 0 {
+      expect_sound(pages)
+      expect scanned(pages).size == 11_999 - index
+    }
+  }
+
+  expect tree.check(pages) == [tree.root] and scanned(pages).is_empty()
+  fill(edit pages, numbers)
+  expect_sound(pages)
+  expect pages.page_count() == page_count
+}
+
+// Each step covers a run of numbers, so that a few steps are enough to split and merge pages.
+data Run { start: u8, length: u8, stride: Stride, is_removal: Bool }
+type Stride = Int where 1 <= it <= 3
+type Runs = List<Run> where it.size <= 12
+
+test "a tree agrees with a plain set" (runs: Runs) {
+  var pages = empty_tree(), model = Set<Int>()
+  for run in runs {
+    for step in 0..Int(run.length) {
+      number = Int(run.start) + step * run.stride
+      if run.is_removal {
+        expect tree.remove(edit pages, (number, 0)) == model.has(number)
+        _ = model.swap_remove(number)
+      } else {
+        fill(edit pages, [number])
+        model.add(number)
+      }
+    }
+
+    expect_sound(pages)
+    expect scanned(pages) == model.keys().sorted()
+  }
+}
+
+test "the check finds misplaced keys, and lost or shared pages" {
+  var pages = empty_tree()
+  fill(edit pages, shuffled(100, 1))
+  expect pages.check_usage([1, 2]) fails Damaged { problem: "page 3 is neither used nor free" }
+  expect pages.check_usage([1, 2, 3, 2]) fails Damaged { problem: "page 2 is used twice" }
+  _ = node.put(edit pages.change(2), (-1, 0), value_for(0))
+  expect tree.check(pages) fails Damaged { problem: "page 2 starts with the wrong key" }
+  _ = node.put(edit pages.change(3), (500, 0), value_for(0))
+  expect tree.check(pages) fails Damaged { problem: "page 3 has keys out of order" }
+}

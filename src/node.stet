@@ -17,9 +17,10 @@ fn record_size(node: Page) -> Int {
 
 pub fn count(node: Page) -> Int { node.body.size / record_size(node) }
 
-pub fn capacity(node: Page) -> Int { max_body_size / record_size(node) }
-
 pub fn is_overfull(node: Page) -> Bool { node.body.size > max_body_size }
+
+// Only a root may stay less than a quarter full.
+pub fn is_underfull(node: Page) -> Bool { count(node) < max_body_size / record_size(node) / 4 }
 
 pub fn is_well_formed(node: Page, leaf_kind: Kind) -> Bool {
   has_right_kind = if node.height == 0 {
@@ -73,6 +74,11 @@ pub fn put(edit node: Page, new_key: Key, new_value: [u8]) -> Int {
   at = slot * record_size(node)
   node.body.replace_range(at, if existing is none { at } else { at + record.size }, record)
   slot
+}
+
+pub fn remove(edit node: Page, slot: Int) {
+  at = slot * record_size(node)
+  node.body.remove_range(at, at + record_size(node))
 }
 
 // Moves the records from `slot` on to a new node.

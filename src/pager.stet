@@ -142,6 +142,26 @@ pub fn Pager.release(edit self, number: PageNumber) {
   @header.first_free = number
 }
 
+// Verifies that each page after the header is either in `used` or free, and only once.
+pub fn Pager.check_usage(self, used: [PageNumber]) {
+  var seen = Set<PageNumber>.of([0]), next_free = @header.first_free
+  for number in used { @mark(edit seen, number) }
+  while next_free is some(number) {
+    @mark(edit seen, number)
+    next_free = @free_page_after(number)
+  }
+
+  for number in 0..@page_count() {
+    if not seen.has(number) { fail damaged_page(number, "is neither used nor free") }
+  }
+}
+
+fn Pager.mark(self, edit seen: Set<PageNumber>, number: PageNumber) {
+  if number >= @page_count() { fail damaged_page(number, "is past the last page") }
+  if seen.has(number) { fail damaged_page(number, "is used twice") }
+  seen.add(number)
+}
+
 fn Pager.free_page_after(self, number: PageNumber) -> PageNumber? {
   content = @peek(number)
   link = if content.kind == :free { bytes.try_decode<FreeLink>(content.body) } else { none }
