@@ -1,4 +1,5 @@
 // Values that several modules' tests build their inputs from.
+import random
 import ./geometry { MapBounds, map_bounds, map_reach, point }
 
 pub type MapCoordinate = Int where -map_reach <= it <= map_reach
@@ -16,4 +17,20 @@ pub fn block(x: Int, y: Int, z: Int, edge: Int) -> MapBounds {
     (1000 * x, 1000 * y, 1000 * z),
     (1000 * (x + edge), 1000 * (y + edge), 1000 * (z + edge)),
   )
+}
+
+pub fn random_corner(edit rng: random.Rng, reach: Int) -> Corner {
+  (
+    rng.below(2 * reach + 1) - reach,
+    rng.below(2 * reach + 1) - reach,
+    rng.below(2 * reach + 1) - reach,
+  )
+}
+
+// Returns a box within twice `reach` of the origin. Small and large boxes are equally likely.
+pub fn random_box(edit rng: random.Rng, reach: Int) -> MapBounds {
+  (x, y, z) = random_corner(edit rng, reach)
+  shrink = rng.below(12)
+  (width, height, depth) = random_corner(edit rng, reach >> shrink)
+  box_between((x, y, z), (x + width, y + height, z + depth))
 }

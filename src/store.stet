@@ -131,6 +131,70 @@ pub fn Store.add(take self, objects: [Object]) -> Commit {
   (take @pages).commit()
 }
 
+// A selection is a set, so an object that's named twice is still moved once.
+fn selection(ids: [Id]) -> List<Id> {
+  var distinct_ids = ids.sorted()
+  distinct_ids.dedup()
+  distinct_ids
+}
+
+pub data Moves { objects: Int, refiled: Int, commit: Commit }
+
+pub fn Store.shift(take self, ids: [Id], offset: Point) -> Moves {
+  selected = selection(ids)
+  var refiled = 0
+  for id in selected {
+    filed = @locate(id)
+    bounds = geometry.shifted(filed.object.bounds, offset) else fail Refusal.off_map(id)
+    if @move(filed, bounds) { refiled += 1 }
+  }
+
+  Moves { objects: selected.size, refiled, commit: (take @pages).commit() }
+}
+
+// Gives each object a new box, as after a group is turned or scaled.
+pub fn Store.place(take self, objects: [Object]) -> Moves {
+  var refiled = 0
+  for object in in_id_order(objects) {
+    filed = @locate(object.id)
+    if @move(filed, object.bounds) { refiled += 1 }
+  }
+
+  Moves { objects: objects.size, refiled, commit: (take @pages).commit() }
+}
+
+// Returns whether the object had to be re-filed.
+fn Store.move(edit self, filed: Filed, bounds: MapBounds) -> Bool {
+  proved require filed.cube.is_on_grid()
+  claim if succeeds { result == not filed.cube.holds(bounds) }
+  claim if filed.cube.holds(bounds) { Tree.remove never called and Store.index never called }
+  claim before Store.file(_, cube, _) { cube == filed.cube or not filed.cube.holds(bounds) }
+
+  id = filed.object.id
+  home = cubes.home_after_move(filed.cube, bounds)
+  is_refiled = home != filed.cube
+  if is_refiled {
+    _ = octree.remove(edit @pages, octree_key(filed.cube, id))
+    @index(id, home)
+  }
+
+  @file(home, Object { id, bounds })
+  is_refiled
+}
+
+pub data Removal { objects: Int, commit: Commit }
+
+pub fn Store.remove(take self, ids: [Id]) -> Removal {
+  selected = selection(ids)
+  for id in selected {
+    filed = @locate(id)
+    _ = octree.remove(edit @pages, octree_key(filed.cube, id))
+    _ = index.remove(edit @pages, index_key(id))
+  }
+
+  Removal { objects: selected.size, commit: (take @pages).commit() }
+}
+
 // Returns every object, in order of id.
 pub fn Store.all(self) -> List<Object> {
   var found = List<Object>()

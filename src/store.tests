@@ -1,4 +1,8 @@
+import io
+import random
 import system { FakeDisk }
+import ./page { page_size }
+import ./geometry { Bounds }
 import ./samples { Corner, block, box_between }
 
 with Fs, Disk, FileInfo, FileControl = FakeDisk.new()
@@ -80,4 +84,108 @@ test "the check finds a misfiled object" {
   var store = writer()
   octree.put(edit store.pages, key, encode_bounds(bounds))
   expect store.check() fails Damaged(damage) and damage.problem == sabotage.problem
+}
+
+// Compares the file itself, and doesn't rely on what the commit reports.
+fn pages_changed_by(change: fn()) -> Int {
+  before = io.read("map/pages")
+  change()
+  after = io.read("map/pages")
+  expect after.size == before.size
+  List
+    .filled_by(before.size / page_size, number => number * page_size)
+    .count(at => before[at..at + page_size] != after[at..at + page_size])
+}
+
+type Nudge = Int where -8000 <= it <= 8000
+
+test "a nudge changes one page" (id: u8, x: Nudge, y: Nudge, z: Nudge) {
+  start_with(road(256, 7))
+  before = locate(id)
+  offset = point(x, y, z)
+  changed = pages_changed_by(() => { expect writer().shift([u64(id)], offset).refiled == 0 })
+  expect changed == Int(offset != point(0, 0, 0))
+  expect locate(id).cube == before.cube
+  expect locate(id).object.bounds.low == before.object.bounds.low.plus(offset)
+}
+
+test "an object keeps its cube up to the loose bounds, and is re-filed just past them" {
+  start_with([sign(1, 0)])
+  home = locate(1).cube
+  room = home.loose_bounds().high.x - 2000
+  expect writer().shift([1], point(room, 0, 0)).refiled == 0 and locate(1).cube == home
+  expect writer().shift([1], point(1, 0, 0)).refiled == 1 and locate(1).cube != home
+  expect reader().check().objects == 1
+}
+
+test "an object that grows is re-filed higher, and stays there if it shrinks" {
+  start_with([sign(1, 0)])
+  expect writer().place([Object { id: 1, bounds: block(0, 0, 0, 400) }]).refiled == 1
+  expect writer().place([sign(1, 0)]).refiled == 0
+  expect locate(1).cube.level == 5 and reader().all() == [sign(1, 0)]
+}
+
+test "an object that's selected twice moves once" {
+  start_with([sign(1, 0)])
+  expect writer().shift([1, 1], point(5000, 0, 0)).objects == 1
+  expect reader().all() == [sign(1, 5)]
+}
+
+test "if one of a group can't move, none does" {
+  group = [sign(1, 0), sign(2, 9_999_998)]
+  start_with(group)
+  expect writer().shift([1, 2], point(1, 0, 0)) fails Refusal.off_map(2)
+  expect writer().shift([1, 3], point(1, 0, 0)) fails Refusal.unknown(3)
+  expect writer().place([sign(1, 5), sign(3, 5)]) fails Refusal.unknown(3)
+  expect writer().place([sign(1, 5), sign(1, 6)]) fails Refusal.repeated(1)
+  expect writer().remove([1, 3]) fails Refusal.unknown(3)
+  expect reader().all() == group
+}
+
+// A step acts on the ids in its range that it can, and `scale` sets how far things go.
+data Step { action: Action, first: u8, count: u8, scale: Scale, seed: u64 }
+type Action = add | shift | place | remove
+type Scale = Int where 8 <= it <= 29
+type Steps = List<Step> where it.size <= 10
+
+test "a store agrees with a plain map" (steps: Steps) {
+  start_with([])
+  var model = Map<Id, MapBounds>()
+  for step in steps {
+    var rng = random.new(step.seed)
+    reach = 1 << step.scale
+    ids = List
+      .filled_by(step.count, at => u64(at + step.first))
+      .filter(id => model.has(id) == (step.action != :add))
+    objects = ids.map(id => Object { id, bounds: samples.random_box(edit rng, reach) })
+    cubes_before = Map.of(if step.action == :add { [] } else { ids }, id => (id, locate(id).cube))
+    match step.action {
+      :add | :place => {
+        if step.action == :add { _ = writer().add(objects) } else { _ = writer().place(objects) }
+        for object in objects { model[object.id] = object.bounds }
+      }
+      :shift => {
+        (x, y, z) = samples.random_corner(edit rng, reach)
+        _ = writer().shift(ids, point(x, y, z))
+        for id in ids {
+          Bounds { low, high } = model[id]
+          model[id] =
+            box_between((low.x + x, low.y + y, low.z + z), (high.x + x, high.y + y, high.z + z))
+        }
+      }
+      :remove => {
+        _ = writer().remove(ids)
+        for id in ids { _ = model.swap_remove(id) }
+      }
+    }
+
+    var store = reader()
+    expect store.check().objects == model.size
+    expect store.all() == model.keys().sorted().map(id => Object { id, bounds: model[id] })
+    for id, cube in cubes_before {
+      if model.get(id) is some(bounds) {
+        expect (store.locate(id).cube == cube) == cube.holds(bounds)
+      }
+    }
+  }
 }
