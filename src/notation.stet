@@ -1,0 +1,70 @@
+// How points and objects are written. Lengths are in metres, with up to three decimal places.
+import ./geometry { Bounds, Point, map_reach, point }
+import ./store { Id, Object }
+
+pub type Metres = Decimal(3)
+
+pub fn metres(millimetres: Int) -> Text {
+  Metres.units(millimetres).text().without_trailing_zeros()
+}
+
+// An offset can be as long as the map is wide.
+fn read_coordinate(text: Str) -> geometry.Coordinate? {
+  millimetres = (try Metres.read(text)).units
+  if -2 * map_reach <= millimetres <= 2 * map_reach { millimetres } else { none }
+}
+
+fn read_point(text: Str) -> Point? {
+  [x, y, z] = text.split(',').list() else return none
+  point(try read_coordinate(x), try read_coordinate(y), try read_coordinate(z))
+}
+
+fn point_text(spot: Point) -> Text { "{metres(spot.x)},{metres(spot.y)},{metres(spot.z)}" }
+
+// A position or an offset on the command line.
+pub data Triple { point: Point }
+
+pub Triple is Shown {
+  fn text(self) -> Text { point_text(@point) }
+}
+
+pub Triple is FromText {
+  misfit = "must be X,Y,Z in metres, each within 20,000 km and with up to three decimals"
+
+  fn read(text: Str) -> Triple? { Triple { point: try read_point(text) } }
+}
+
+pub fn bounds_text(bounds: Bounds) -> Text { "{point_text(bounds.low)} {point_text(bounds.high)}" }
+
+pub fn object_text(object: Object) -> Text { "{object.id} {bounds_text(object.bounds)}" }
+
+pub table Mistake | message: Str {
+  not_utf8        | "it isn't UTF-8"
+  wrong_shape     | "expected an id and two corners, as in: 7 0,0,0 1.5,3,0.2"
+  bad_id          | "an id is a whole number from 0 to 18446744073709551615"
+  bad_corner      | "a corner is X,Y,Z in metres, within 10,000 km and with up to three decimals"
+  inside_out      | "the first corner has to be the lower one on every axis"
+}
+
+// Returns none for a blank line or a comment.
+fn words_of(line: [u8]) -> List<Str>? {
+  words = (line.utf8() else fail Mistake.not_utf8).words().list()
+  if (try words.first()).starts_with("#") { none } else { words }
+}
+
+fn read_corner(word: Str) -> Point {
+  corner = read_point(word) else fail Mistake.bad_corner
+  if not corner.is_on_map() { fail Mistake.bad_corner }
+  corner
+}
+
+pub fn read_object(line: [u8]) -> Object? {
+  [id, low, high] = try words_of(line) else fail Mistake.wrong_shape
+  Object {
+    id: id.to_u64() else fail Mistake.bad_id,
+    bounds: geometry.map_bounds(read_corner(low), read_corner(high)) else fail Mistake.inside_out,
+  }
+}
+
+// The rest of the line is ignored, so that a query's output can be used as a selection.
+pub fn read_id(line: [u8]) -> Id? { (try words_of(line))[0].to_u64() else fail Mistake.bad_id }

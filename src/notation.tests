@@ -1,0 +1,34 @@
+import ./samples { Corner, box_between }
+
+test metres {
+  0       => "0"
+  -1      => "-0.001"
+  1500    => "1.5"
+  100_000 => "100"
+}
+
+test "an object's line reads back, and selects it" (id: Id, a: Corner, b: Corner) {
+  object = Object { id, bounds: box_between(a, b) }
+  expect read_object(object_text(object)) == object
+  expect read_id(object_text(object)) == id
+}
+
+test "blank lines and comments are skipped" {
+  line = each("", " \t", "# 1 0,0,0 1,1,1")
+  expect read_object(line) is none and read_id(line) is none
+}
+
+test "each mistake is named" {
+  expect read_object([0xff]) fails Mistake.not_utf8
+  expect read_object(each("1 0,0,0", "1 0,0,0 1,1,1 barn")) fails Mistake.wrong_shape
+  expect read_object("{each("x", "-1", "18446744073709551616")} 0,0,0 1,1,1") fails Mistake.bad_id
+  corner = each("1,1", "1,1,1,1", "1,,1", "1,1,nan", "1,1,0.0001", "1,1,10000000.001")
+  expect read_object("1 0,0,0 {corner}") fails Mistake.bad_corner
+  expect read_object("1 0,2,0 1,1,1") fails Mistake.inside_out
+  expect read_id("barn") fails Mistake.bad_id
+}
+
+test "an offset can cross the whole map, and no more" {
+  expect Triple.read("-20000000,0,0.25")?.point == point(-2 * map_reach, 0, 250)
+  expect Triple.read(each("20000000.001,0,0", "99999999999999999999,0,0")) is none
+}
