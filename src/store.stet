@@ -27,7 +27,7 @@ Summary is Bytes { is_saved = true }
 fn Summary.page(self) -> Page { Page { kind: :summary, body: bytes.encode(self) } }
 
 // The root spans every cube that has an object. It's none until the first is added.
-pub type Store { pages: Pager, pub readonly root: Cube? }
+pub type Store { pages: Pager, root: Cube? }
 
 pub fn create(folder: Path) {
   pager.create(folder, [Summary {}.page(), octree.empty_root(), index.empty_root()])
@@ -203,7 +203,7 @@ pub fn Store.all(self) -> List<Object> {
   found
 }
 
-pub data Census { objects: Int, cubes: Int, pages: Int, free_pages: Int }
+pub data Census { objects: Int, cubes: Int, pages: Int, free_pages: Int, root: Cube? }
 
 // Reads the whole store, and fails if any rule about its contents is broken.
 pub fn Store.check(self) -> Census {
@@ -240,5 +240,11 @@ pub fn Store.check(self) -> Census {
   }
 
   pages = @pages.page_count()
-  Census { objects: filings.size, cubes: occupied, pages, free_pages: pages - 1 - used.size }
+  Census {
+    objects: filings.size,
+    cubes: occupied,
+    pages,
+    free_pages: pages - 1 - used.size,
+    root: @root,
+  }
 }

@@ -36,12 +36,12 @@ test "any object reads back, from a cube that holds it" (id: Id, a: Corner, b: C
 
 test "sparse cubes share a page" {
   start_with(road(60, 1000))
-  expect reader().check() == Census { objects: 60, cubes: 60, pages: 4, free_pages: 0 }
+  expect reader().check() is Census { objects: 60, cubes: 60, pages: 4, free_pages: 0, .. }
 }
 
 test "a crowded cube takes several pages" {
   start_with(road(150, 0))
-  expect reader().check() == Census { objects: 150, cubes: 1, pages: 7, free_pages: 0 }
+  expect reader().check() is Census { objects: 150, cubes: 1, pages: 7, free_pages: 0, .. }
   expect reader().all() == road(150, 0)
 }
 
