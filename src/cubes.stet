@@ -16,7 +16,7 @@ const grid_side = smallest_side << top_level
 const grid_start = -grid_side / 3
 
 pub type Level = Int where 0 <= it <= top_level
-type Octant = Int where 0 <= it < 8
+pub type Octant = Int where 0 <= it < 8
 
 // The number of cubes in a full tree, for each level of its top cube.
 const tree_sizes = [
@@ -82,7 +82,7 @@ pub fn Cube.loose_bounds(self) -> Bounds {
 
 pub fn Cube.holds(self, bounds: Bounds) -> Bool { @loose_bounds().contains(bounds) }
 
-fn Cube.child(self, octant: Octant) -> Cube {
+pub fn Cube.child(self, octant: Octant) -> Cube {
   require @level > 0
 
   half = @side() / 2

@@ -1,4 +1,5 @@
 // Points and boxes, in whole millimetres. Y is up.
+import vectors { Vec3, vec3 }
 
 // The map reaches 10,000 km from the origin along each axis.
 pub const map_reach = 10_000_000_000
@@ -13,6 +14,10 @@ pub fn point(x: Coordinate, y: Coordinate, z: Coordinate) -> Point { Point { x, 
 pub fn Point.plus(self, other: Point) -> Point { point(@x + other.x, @y + other.y, @z + other.z) }
 
 pub fn Point.minus(self, other: Point) -> Point { point(@x - other.x, @y - other.y, @z - other.z) }
+
+pub fn Point.negated(self) -> Point { point(-@x, -@y, -@z) }
+
+pub fn Point.vector(self) -> Vec3<F64> { vec3(F64(@x), F64(@y), F64(@z)) }
 
 pub fn Point.is_at_most(self, other: Point) -> Bool {
   @x <= other.x and @y <= other.y and @z <= other.z

@@ -8,19 +8,21 @@ import system
 import ./notation { Mistake, Triple }
 import ./page { Damaged }
 import ./pager { Commit, Unconfirmed }
+import ./ray
 import ./store { Filed, Id, Moves, Object, Refusal }
 
 // Keeps a map's scenery in a loose octree on disk. Lengths are in metres, and Y is up. An object is
 // a line with its id and the low and high corners of its box, as in: 7 0,0,0 1.5,3,0.2
 type Command =
-  | init(map: cli.File)                              // make an empty store in the folder MAP
-  | add(map: cli.File)                               // add the objects on standard input
-  | move(map: cli.File, ids: List<Id>, Shift)        // move a group by one offset
-  | place(map: cli.File)                             // give objects the boxes on standard input
+  | init(map: cli.File)  // make an empty store in the folder MAP
+  | add(map: cli.File)  // add the objects on standard input
+  | move(map: cli.File, ids: List<Id>, Shift)  // move a group by one offset
+  | place(map: cli.File)  // give objects the boxes on standard input
   | remove(map: cli.File, ids: List<Id>, Selection)  // remove a group
-  | show(map: cli.File, id: Id)                      // print an object, and where it's filed
-  | list(map: cli.File)                              // print every object
-  | check(map: cli.File)                             // verify the whole store
+  | show(map: cli.File, id: Id)  // print an object, and where it's filed
+  | list(map: cli.File)  // print every object
+  | ray(map: cli.File, Aim)  // print the objects along a ray, nearest first, with their distances
+  | check(map: cli.File)  // verify the whole store
 
 data Shift {
   by: Triple,   // the offset
@@ -31,7 +33,13 @@ data Selection {
   stdin: Bool,  // also select the id that starts each line of standard input
 }
 
+data Aim {
+  from: Triple,    // where to start
+  toward: Triple,  // any other point in the direction to look
+} where from != toward, "--from and --toward are the same point"
+
 Command is cli.Cli
+Aim is cli.Cli { from as "--from X,Y,Z", toward as "--toward X,Y,Z" }
 Shift is cli.Cli { by as "--by X,Y,Z" }
 
 data BadLine { number: Int, mistake: Mistake }
@@ -67,6 +75,12 @@ fn print_moves(moves: Moves) {
 
 fn print_objects(objects: [Object]) {
   for object in objects { Console.print(notation.object_text(object)) }
+}
+
+fn print_hits(hits: [store.Hit]) {
+  for hit in hits {
+    Console.print("{notation.object_text(hit.object)} {notation.metres(hit.distance)}")
+  }
 }
 
 fn locate(map: Path, id: Id) -> Filed {
@@ -110,6 +124,10 @@ fn run(command: Command) {
     }
     :show(map, id) => print_filed(locate(map.path(), id))
     :list(map) => print_objects(store.open(map.path(), :reading).all())
+    :ray(map, aim) => {
+      line = ray.through(aim.from.point, aim.toward.point) else panic("an Aim's points differ")
+      print_hits(store.open(map.path(), :reading).cast(line))
+    }
     :check(map) => print_census(store.open(map.path(), :reading).check())
   }
 }

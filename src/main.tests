@@ -86,3 +86,12 @@ test "a missing or damaged store is reported" with scenarios {
     expect run_command(command) == failure(3, "the store is damaged: page 2 is corrupt")
   })
 }
+
+test "a ray lists what it meets, nearest first" with scenarios {
+  with_village(() => {
+    expect output_of("ray map --from 500,1,4.5 --toward 499,1,4.5").lines()
+      == ["3 100,0,-6 400,12,6 100", "1 10,0,4 10.2,2.5,5 489.8"]
+    expect output_of("ray map --from 500,1,4.5 --toward 501,1,4.5") == ""
+    expect run_command("ray map --from 1,2,3 --toward 1,2,3").exit_code == 2
+  })
+}

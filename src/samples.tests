@@ -34,3 +34,26 @@ pub fn random_box(edit rng: random.Rng, reach: Int) -> MapBounds {
   (width, height, depth) = random_corner(edit rng, reach >> shrink)
   box_between((x, y, z), (x + width, y + height, z + depth))
 }
+
+// Decides whether a ray meets a box in the textbook way, with exact fractions: it has to be between
+// each pair of faces at one time, which isn't before it starts.
+pub fn hits_box(origin: Corner, target: Corner, bounds: geometry.Bounds) -> Bool {
+  var entries: List<(Int, Int)> = [(0, 1)], exits = List<(Int, Int)>()
+  for (from, to, low, high) in [
+    (origin.0, target.0, bounds.low.x, bounds.high.x),
+    (origin.1, target.1, bounds.low.y, bounds.high.y),
+    (origin.2, target.2, bounds.low.z, bounds.high.z),
+  ] {
+    if to > from {
+      entries.push((low - from, to - from))
+      exits.push((high - from, to - from))
+    } else if to < from {
+      entries.push((from - high, from - to))
+      exits.push((from - low, from - to))
+    } else if from < low or from > high {
+      return false
+    }
+  }
+
+  entries.all(entry => exits.all(exit => i128(entry.0) * exit.1 <= i128(exit.0) * entry.1))
+}

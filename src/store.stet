@@ -10,6 +10,8 @@ import ./geometry { MapBounds, Point, point }
 import ./node { Key }
 import ./page { Damaged, Page, damaged_page }
 import ./pager { Access, Commit, Pager }
+import ./ray { Ray }
+import ./region { Region }
 
 pub type Id = u64
 pub data Object { id: Id, bounds: MapBounds }
@@ -195,12 +197,33 @@ pub fn Store.remove(take self, ids: [Id]) -> Removal {
   Removal { objects: selected.size, commit: (take @pages).commit() }
 }
 
-// Returns every object, in order of id.
-pub fn Store.all(self) -> List<Object> {
+// Returns the objects whose boxes touch the region, in order of id.
+pub fn Store.find(self, region: Region) -> List<Object> {
+  root = @root else return []
   var found = List<Object>()
-  octree.scan(@pages, (_, _) => true, (key, value) => found.push(decode_object(key, value)))
+  octree.scan(
+    @pages,
+    (first, last) => region.reaches(root, first.0, last.0),
+    (key, value) => {
+      object = decode_object(key, value)
+      if region.touches(object.bounds) { found.push(object) }
+    },
+  )
+
   found.sort_by(object => object.id)
   found
+}
+
+pub fn Store.all(self) -> List<Object> { @find(Region { sides: [] }) }
+
+pub data Hit { distance: Int, object: Object }
+
+// Returns the objects along a ray, nearest first, and in order of id where they're equally near.
+pub fn Store.cast(self, ray: Ray) -> List<Hit> {
+  var hits =
+    @find(ray.region()).map(object => Hit { distance: ray.distance_to(object.bounds), object })
+  hits.sort_by_int(hit => hit.distance)
+  hits
 }
 
 pub data Census { objects: Int, cubes: Int, pages: Int, free_pages: Int, root: Cube? }

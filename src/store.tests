@@ -189,3 +189,49 @@ test "a store agrees with a plain map" (steps: Steps) {
     }
   }
 }
+
+// Fills a store with boxes of all sizes, and then pushes many against their cubes' loose bounds,
+// where a query is likeliest to overlook them.
+fn scatter(edit rng: random.Rng, reach: Int) -> List<Object> {
+  objects =
+    List.filled_by(1000, at => Object { id: u64(at), bounds: samples.random_box(edit rng, reach) })
+  start_with(objects)
+  pushed = objects.map(object => {
+    loose = cubes.home_of(object.bounds).loose_bounds()
+    offset = match rng.below(3) {
+      0 => loose.low.minus(object.bounds.low)
+      1 => loose.high.minus(object.bounds.high)
+      else => point(0, 0, 0)
+    }
+
+    Object { ..object, bounds: geometry.shifted(object.bounds, offset) else object.bounds }
+  })
+
+  expect writer().place(pushed).refiled == 0
+  pushed
+}
+
+test "a ray finds what testing every box does" (seed: u64, scale: Scale) {
+  var rng = random.new(seed)
+  objects = scatter(edit rng, 4 << scale)
+  store = reader()
+  for _ in 0..10 {
+    origin = samples.random_corner(edit rng, 4 << scale)
+    bounds = objects[rng.below(objects.size)].bounds
+    target = if rng.below(2) == 0 { bounds.low } else { bounds.high }
+    hits = store.cast(ray.through(point(origin.0, origin.1, origin.2), target) else continue)
+    expect hits.map(hit => hit.distance).is_sorted()
+    expect hits.map(hit => hit.object).sorted_by(object => object.id) == objects.filter(
+      object => samples.hits_box(origin, (target.x, target.y, target.z), object.bounds)
+    )
+  }
+}
+
+test "a query reads few of a large store's pages" {
+  start_with(road(10_000, 10))
+  store = reader()
+  reads_before = Disk.read_at.calls.size
+  hits = store.cast(try ray.through(point(50_001_000, 9000, 1000), point(50_001_000, 0, 1000)))
+  expect hits == [Hit { distance: 7000, object: sign(5000, 50_000) }]
+  expect 0 < Disk.read_at.calls.size - reads_before < 25 and store.pages.page_count() > 280
+}
