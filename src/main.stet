@@ -5,6 +5,7 @@
 import cli
 import io
 import system
+import ./camera
 import ./notation { Mistake, Triple }
 import ./page { Damaged }
 import ./pager { Commit, Unconfirmed }
@@ -21,6 +22,7 @@ type Command =
   | remove(map: cli.File, ids: List<Id>, Selection)  // remove a group
   | show(map: cli.File, id: Id)  // print an object, and where it's filed
   | list(map: cli.File)  // print every object
+  | view(map: cli.File, View)  // print the objects in a camera's view
   | ray(map: cli.File, Aim)  // print the objects along a ray, nearest first, with their distances
   | check(map: cli.File)  // verify the whole store
 
@@ -38,7 +40,31 @@ data Aim {
   toward: Triple,  // any other point in the direction to look
 } where from != toward, "--from and --toward are the same point"
 
+data View {
+  from: Triple,                    // where the camera is
+  toward: Triple,                  // a point in the middle of its picture
+  fov: camera.FieldOfView = 60.0,  // the vertical field of view
+  aspect: camera.Aspect = 1.778,   // the picture's width over its height
+  near: Depth = 0.1,               // where the view begins
+  far: Depth = 1000,               // where it ends
+}
+  where from != toward, "--from and --toward are the same point",
+    near < far, "--near has to be less than --far"
+
+type Depth = notation.Metres
+  where 0 <= it.units <= camera.farthest, "has to be from 0 to 100,000 km"
+
 Command is cli.Cli
+
+View is cli.Cli {
+  from as "--from X,Y,Z"
+  toward as "--toward X,Y,Z"
+  fov as "--fov DEGREES"
+  aspect as "--aspect RATIO"
+  near as "--near METRES"
+  far as "--far METRES"
+}
+
 Aim is cli.Cli { from as "--from X,Y,Z", toward as "--toward X,Y,Z" }
 Shift is cli.Cli { by as "--by X,Y,Z" }
 
@@ -60,6 +86,20 @@ fn read_selection(ids: [Id], reads_stdin: Bool) -> List<Id> {
   if reads_stdin { return read_lines(notation.read_id) + ids }
   if ids.is_empty() { fail NoSelection {} }
   copy ids
+}
+
+fn gaze(from: Triple, toward: Triple) -> ray.Ray {
+  ray.through(from.point, toward.point) else panic("the options' rules keep these points apart")
+}
+
+fn View.camera(self) -> camera.Camera {
+  camera.Camera {
+    gaze: gaze(@from, @toward),
+    field_of_view: @fov,
+    aspect: @aspect,
+    near: @near.units,
+    far: @far.units,
+  }
 }
 
 fn print_change(summary: Str, commit: Commit) {
@@ -124,10 +164,8 @@ fn run(command: Command) {
     }
     :show(map, id) => print_filed(locate(map.path(), id))
     :list(map) => print_objects(store.open(map.path(), :reading).all())
-    :ray(map, aim) => {
-      line = ray.through(aim.from.point, aim.toward.point) else panic("an Aim's points differ")
-      print_hits(store.open(map.path(), :reading).cast(line))
-    }
+    :view(map, view) => print_objects(store.open(map.path(), :reading).find(view.camera().region()))
+    :ray(map, aim) => print_hits(store.open(map.path(), :reading).cast(gaze(aim.from, aim.toward)))
     :check(map) => print_census(store.open(map.path(), :reading).check())
   }
 }

@@ -95,3 +95,27 @@ test "a ray lists what it meets, nearest first" with scenarios {
     expect run_command("ray map --from 1,2,3 --toward 1,2,3").exit_code == 2
   })
 }
+
+fn ids_in(listing: Str) -> List<Text> { listing.lines().map(line => "{line.cut(' ').0}") }
+
+test "a view lists what's at least partly in it" with scenarios {
+  with_village(() => {
+    view = "view map --from 0,2,0 --toward 1,2,0"
+    expect output_of(view) == output_of("list map")
+    expect ids_in(output_of("{view} --far 99.999")) == ["1", "2"]
+    expect ids_in(output_of("{view} --near 11 --far 100")) == ["2", "3"]
+    expect ids_in(output_of("{view} --fov 10")) == ["3"]
+    expect ids_in(output_of("{view} --fov 10 --aspect 4")) == ["2", "3"]
+
+    bad = each(
+      "--fov 0",
+      "--fov 180",
+      "--fov nan",
+      "--aspect 0",
+      "--near -1",
+      "--near 5 --far 5",
+      "--far 100000001",
+    )
+    expect run_command("{view} {bad}").exit_code == 2
+  })
+}

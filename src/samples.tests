@@ -1,5 +1,7 @@
 // Values that several modules' tests build their inputs from.
 import random
+import ./camera { Camera }
+import ./ray
 import ./geometry { MapBounds, map_bounds, map_reach, point }
 
 pub type MapCoordinate = Int where -map_reach <= it <= map_reach
@@ -56,4 +58,21 @@ pub fn hits_box(origin: Corner, target: Corner, bounds: geometry.Bounds) -> Bool
   }
 
   entries.all(entry => exits.all(exit => i128(entry.0) * exit.1 <= i128(exit.0) * entry.1))
+}
+
+pub fn random_camera(edit rng: random.Rng, reach: Int) -> Camera {
+  (x, y, z) = random_corner(edit rng, reach)
+
+  // Half of the directions come from a small grid, so that many are level or along an axis.
+  spread = if rng.below(2) == 0 { 1 } else { 1000 }
+  (dx, dy, dz) = random_corner(edit rng, spread)
+  near = rng.below(reach / 4)
+  Camera {
+    gaze: ray.through(point(x, y, z), point(x + dx, y + dy, z + dz))
+      else return random_camera(edit rng, reach),
+    field_of_view: F64(1 + rng.below(179)),
+    aspect: 0.25 + 3.0 * rng.float(),
+    near,
+    far: near + 1 + rng.below(2 * reach),
+  }
 }

@@ -235,3 +235,13 @@ test "a query reads few of a large store's pages" {
   expect hits == [Hit { distance: 7000, object: sign(5000, 50_000) }]
   expect 0 < Disk.read_at.calls.size - reads_before < 25 and store.pages.page_count() > 280
 }
+
+test "a view finds what testing every box does" (seed: u64, scale: Scale) {
+  var rng = random.new(seed)
+  objects = scatter(edit rng, 4 << scale)
+  store = reader()
+  for _ in 0..5 {
+    view = samples.random_camera(edit rng, 4 << scale).region()
+    expect store.find(view) == objects.filter(object => view.touches(object.bounds))
+  }
+}
