@@ -54,6 +54,7 @@ pub fn Cube.numbered(number: CubeNumber) -> Cube {
 // The cube with this number, among those that `above` spans.
 pub spec fn found_below(above: Cube, number: Int) -> Cube {
   decreases above.level
+  claim above.holds(result.loose_bounds())
 
   if number == above.number or not above.spans(number) { return above }
   found_below(above.child_toward(number), number)
@@ -98,7 +99,7 @@ pub fn Cube.child(self, octant: Octant) -> Cube {
   }
 }
 
-fn Cube.octant_toward(self, number: Int) -> Octant {
+pub fn Cube.octant_toward(self, number: Int) -> Octant {
   require @spans(number), number != @number
   claim @level > 0 and @child(result).spans(number)
   claim every octant: Octant {
@@ -177,6 +178,7 @@ pub fn home_after_move(current: Cube, bounds: MapBounds) -> Cube {
 // Returns the smallest cube that spans both the root and another cube.
 pub fn grown_root(root: Cube, other: Cube) -> Cube {
   claim result.spans(other.number)
+  claim if root.is_on_grid() { result.is_on_grid() }
   claim every number: Int {
     if root.spans(number) { result.spans(number) }
   }
@@ -188,7 +190,9 @@ pub fn grown_root(root: Cube, other: Cube) -> Cube {
     invariant cube.spans(other.number)
       and cube.spans(root.number)
       and cube.spans(root.last_number())
+    invariant cube.is_on_grid()
 
+    proof child_is_on_grid(cube, cube.octant_toward(other.number))
     next = cube.child_toward(other.number)
     if not (next.spans(root.number) and next.spans(root.last_number())) { break }
     cube = next

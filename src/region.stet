@@ -1,5 +1,7 @@
 // The part of space that a query asks about, and which of the octree's cubes it has to look in.
-import ./cubes { Cube }
+part proofs/region
+
+import ./cubes { Cube, found_below }
 import ./geometry { Bounds, Point, point }
 
 // The points whose dot product with `normal` is at most `limit`.
@@ -24,15 +26,61 @@ fn HalfSpace.touches(self, bounds: Bounds) -> Bool {
 
 pub fn Region.touches(self, bounds: Bounds) -> Bool { @sides.all(side => side.touches(bounds)) }
 
+// A box that has a point in the region is never ruled out.
+pub proof fn misses_nothing(region: Region, bounds: Bounds, spot: Point) {
+  require bounds.low.is_at_most(spot), spot.is_at_most(bounds.high)
+  require every side in region.sides { dot(side.normal, spot) <= side.limit }
+  claim region.touches(bounds)
+
+  larger_box_touches(region, Bounds { low: spot, high: spot }, bounds)
+}
+
+// A range of cubes is never skipped if an object in one of them touches the region.
+pub proof fn skips_nothing(
+  region: Region,
+  root: Cube,
+  cube: Cube,
+  bounds: Bounds,
+  first: Int,
+  last: Int,
+) {
+  require root.is_on_grid(),
+    cube.is_on_grid(),
+    root.spans(cube.number),
+    first <= cube.number <= last
+  require cube.holds(bounds), region.touches(bounds)
+  claim region.reaches(root, first, last)
+
+  cubes.same_path(Cube.top(), root, cube.number)
+  larger_box_touches(region, bounds, cube.loose_bounds())
+}
+
 // Returns false only if no object that touches the region can be filed in a cube that `root` spans,
 // with a number from `first` to `last`.
 pub fn Region.reaches(self, root: Cube, first: Int, last: Int) -> Bool {
+  claim every number: Int {
+    if first <= number <= last
+        and root.spans(number)
+        and @touches(found_below(root, number).loose_bounds()) {
+      result
+    }
+  }
+
+  proof root_touches_first(self, root)
   if last < root.number or root.last_number() < first { return false }
   if not @touches(root.loose_bounds()) { return false }
   if first <= root.number { return true }
 
   // Only one child can start before the range and reach into it, so this follows a single path.
   for octant in 0..8 {
+    invariant every number: Int {
+      if first <= number <= last
+          and root.spans(number)
+          and @touches(found_below(root, number).loose_bounds()) {
+        root.octant_toward(number) >= octant
+      }
+    }
+
     if @reaches(root.child(octant), first, last) { return true }
   }
 

@@ -30,6 +30,7 @@ fn Summary.page(self) -> Page { Page { kind: :summary, body: bytes.encode(self) 
 
 // The root spans every cube that has an object. It's none until the first is added.
 pub type Store { pages: Pager, root: Cube? }
+  claim if @root is some(root) { root.is_on_grid() }
 
 pub fn create(folder: Path) {
   pager.create(folder, [Summary {}.page(), octree.empty_root(), index.empty_root()])

@@ -1,7 +1,7 @@
 part of cubes
 
 // The way down to a number leads through every cube that spans it.
-proof fn same_path(above: Cube, cube: Cube, number: Int) {
+pub proof fn same_path(above: Cube, cube: Cube, number: Int) {
   require found_below(above, cube.number) == cube, cube.spans(number)
   decreases above.level
   claim above.spans(number) and found_below(above, number) == found_below(cube, number)
