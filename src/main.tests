@@ -1,5 +1,7 @@
 // These tests run the real main on a simulated machine.
-import server/scenarios { CommandResult, read_file_bytes, run_command, write_file }
+import server/scenarios {
+  CommandResult, check_all_or_nothing, check_concurrent, read_file_bytes, run_command, write_file,
+}
 
 const village = """
   # a sign, a barn and a bridge
@@ -117,5 +119,85 @@ test "a view lists what's at least partly in it" with scenarios {
       "--far 100000001",
     )
     expect run_command("{view} {bad}").exit_code == 2
+  })
+}
+
+// Returns lines for signs that stand `spacing` metres apart.
+fn signs(first_id: Int, count: Int, spacing: Int) -> Text {
+  List
+    .filled_by(count, at => "{first_id + at} {at * spacing},0,0 {at * spacing + 1},2,1\n")
+    .join("")
+}
+
+// The signs fill several pages of both trees.
+fn with_road(scene: fn()) {
+  scenarios.run(main, autostart: false, () => {
+    _ = output_of("init map")
+    _ = output_of("add map", signs(0, 200, 50))
+    scene()
+  })
+}
+
+const state: List<Text> = ["list map", "check map"]
+
+test "whatever fails, a nudged group has moved entirely or stayed put" with scenarios {
+  with_road(() => check_all_or_nothing("move map 0 100 199 --by 1,0,0", reads: state))
+}
+
+test "whatever fails, so has a group that's re-filed and grows the root" with scenarios {
+  with_road(
+    () => check_all_or_nothing("move map --stdin --by 0,0,90000", signs(20, 100, 1), reads: state)
+  )
+}
+
+test "whatever fails, a group that grows the file is added entirely or not at all" with scenarios {
+  with_road(() => check_all_or_nothing("add map", signs(1000, 100, 3), reads: state))
+}
+
+test "whatever fails, a group is removed entirely or not at all" with scenarios {
+  with_road(() => check_all_or_nothing("remove map --stdin", signs(20, 150, 1), reads: state))
+}
+
+table Concurrent | arguments: Str {
+  nudge          | "move map 0 199 --by 1,0,0"
+  carry          | "move map 0 100 --by 0,0,9000"
+  remove         | "remove map 0 150"
+  pick           | "ray map --from -5,1,0.5 --toward 0,1,0.5"
+}
+
+test "two commands at once act as if one ran after the other" (
+  first: Concurrent,
+  second: Concurrent,
+) with scenarios {
+  with_road(() => check_concurrent(first.arguments, second.arguments, reads: state))
+}
+
+// The journal of these signs takes 6 pages, and they add 2 to the page file.
+fn add_with_room_for(page_count: Int) -> CommandResult {
+  scenarios.main_host().edit_disk(disk => disk.free_bytes = page_count * page.page_size)
+  run_command("add map", input: signs(10, 65, 0))
+}
+
+test "with no room for the journal, a change isn't confirmed" with scenarios {
+  with_village(() => {
+    before = output_of("list map")
+    expect add_with_room_for(5) == failure(
+      4,
+      `"map/journal": the disk is full. Look whether the change was made before you repeat it`,
+    )
+    expect output_of("list map") == before
+  })
+}
+
+test "with room for just the journal, a change is made, and is copied later" with scenarios {
+  with_village(() => {
+    added = add_with_room_for(7)
+    expect added.exit_code == 0 and added.stderr.contains("the change is safe in the journal")
+    expect output_of("list map").lines().size == 68
+    expect run_command("remove map 1").exit_code == 3
+
+    scenarios.main_host().edit_disk(disk => disk.free_bytes = 1 << 20)
+    expect output_of("remove map 1") == "removed 1, wrote 2 pages\n"
+    expect output_of("check map").starts_with("objects: 67\n")
   })
 }
