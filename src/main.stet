@@ -103,7 +103,7 @@ fn View.camera(self) -> camera.Camera {
 }
 
 fn print_change(summary: Str, commit: Commit) {
-  Console.print("{summary}, wrote {commit.page_count.with_noun("page", "pages")}")
+  Console.print("{summary}, changed {commit.page_count.with_noun("page", "pages")}")
   if commit.delay is some(cause) {
     Log.line("scenery: the change is safe in the journal, but isn't in the page file yet: {cause}")
   }

@@ -13,7 +13,7 @@ const village = """
 fn with_village(scene: fn()) {
   scenarios.run(main, autostart: false, () => {
     expect run_command("init map") == CommandResult {}
-    expect output_of("add map", village) == "added 3, wrote 3 pages\n"
+    expect output_of("add map", village) == "added 3, changed 3 pages\n"
     scene()
   })
 }
@@ -30,9 +30,10 @@ fn failure(exit_code: u8, message: Str) -> CommandResult {
 
 test "objects are moved, placed and removed" with scenarios {
   with_village(() => {
-    expect output_of("move map 1 2 --by -0.5,0,2") == "moved 2, re-filed 0, wrote 1 page\n"
-    expect output_of("place map", "2 5000,0,0 5012,9,20") == "moved 1, re-filed 1, wrote 3 pages\n"
-    expect output_of("remove map 3") == "removed 1, wrote 2 pages\n"
+    expect output_of("move map 1 2 --by -0.5,0,2") == "moved 2, re-filed 0, changed 1 page\n"
+    expect output_of("place map", "2 5000,0,0 5012,9,20")
+      == "moved 1, re-filed 1, changed 3 pages\n"
+    expect output_of("remove map 3") == "removed 1, changed 2 pages\n"
     expect output_of("list map") == "1 9.5,0,6 9.7,2.5,7\n2 5000,0,0 5012,9,20\n"
   })
 }
@@ -41,9 +42,9 @@ test "a listing can be used as a selection, even if it's empty" with scenarios {
   with_village(() => {
     listing = output_of("list map")
     expect output_of("move map --stdin --by 1,0,0", listing)
-      == "moved 3, re-filed 0, wrote 1 page\n"
-    expect output_of("remove map --stdin", "") == "removed 0, wrote 0 pages\n"
-    expect output_of("remove map --stdin", listing) == "removed 3, wrote 2 pages\n"
+      == "moved 3, re-filed 0, changed 1 page\n"
+    expect output_of("remove map --stdin", "") == "removed 0, changed 0 pages\n"
+    expect output_of("remove map --stdin", listing) == "removed 3, changed 2 pages\n"
     expect output_of("list map") == ""
   })
 }
@@ -197,7 +198,7 @@ test "with room for just the journal, a change is made, and is copied later" wit
     expect run_command("remove map 1").exit_code == 3
 
     scenarios.main_host().edit_disk(disk => disk.free_bytes = 1 << 20)
-    expect output_of("remove map 1") == "removed 1, wrote 2 pages\n"
+    expect output_of("remove map 1") == "removed 1, changed 2 pages\n"
     expect output_of("check map").starts_with("objects: 67\n")
   })
 }
