@@ -43,6 +43,7 @@ fn damage() -> Damaged { Damaged { problem: "the journal is corrupt" } }
 // Makes the page file durably hold the change.
 pub fn Journal.apply(self, file: io.File) {
   claim if succeeds { io.File.sync returned _ }
+  claim before io.File.write_at(_, _, _) { io.File.sync never called }
 
   // If an earlier try failed to sync, the blocks that it added may be unusable until they're cut
   // off.
