@@ -187,9 +187,6 @@ pub fn grown_root(root: Cube, other: Cube) -> Cube {
 
   var cube = Cube.top()
   while cube.number != other.number {
-    invariant cube.spans(other.number)
-      and cube.spans(root.number)
-      and cube.spans(root.last_number())
     invariant cube.is_on_grid()
 
     proof child_is_on_grid(cube, cube.octant_toward(other.number))

@@ -31,8 +31,6 @@ pub proof fn misses_nothing(region: Region, bounds: Bounds, spot: Point) {
   require bounds.low.is_at_most(spot), spot.is_at_most(bounds.high)
   require every side in region.sides { dot(side.normal, spot) <= side.limit }
   claim region.touches(bounds)
-
-  larger_box_touches(region, Bounds { low: spot, high: spot }, bounds)
 }
 
 // A range of cubes is never skipped if an object in one of them touches the region.

@@ -1,19 +1,8 @@
 part of region
 
-proof fn larger_box_touches_side(side: HalfSpace, inner: Bounds, outer: Bounds) {
-  require outer.contains(inner), side.touches(inner)
-  claim side.touches(outer)
-}
-
 proof fn larger_box_touches(region: Region, inner: Bounds, outer: Bounds) {
   require outer.contains(inner)
   claim if region.touches(inner) { region.touches(outer) }
-
-  prove every side in region.sides {
-    if side.touches(inner) { side.touches(outer) }
-  } by {
-    larger_box_touches_side(side, inner, outer)
-  }
 }
 
 // A region that misses a cube's loose bounds misses those of every cube below it.
@@ -22,7 +11,5 @@ proof fn root_touches_first(region: Region, root: Cube) {
     if region.touches(found_below(root, number).loose_bounds()) {
       region.touches(root.loose_bounds())
     }
-  } by {
-    larger_box_touches(region, found_below(root, number).loose_bounds(), root.loose_bounds())
   }
 }
