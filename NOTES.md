@@ -17,3 +17,22 @@
 5. No object is lost, doubled or changed, except as a command asked. A refused command changes
    nothing.
 6. A damaged page is reported, and never read as scenery.
+
+## Other rules
+- A box includes its faces, so one that only grazes a ray or a view is listed. It may be flat, or a
+  single point.
+- An id is any unsigned 64-bit number. `add` refuses one that's in use, and the other commands refuse
+  one that isn't. One bad id or line refuses the whole group.
+- An id that's selected twice is moved or removed once. Two boxes for one id are refused.
+- An empty selection on standard input succeeds, and changes nothing.
+- Blank lines and lines that start with `#` are skipped.
+- A length that's finer than a millimetre is refused, and never rounded.
+- `list` and `view` print in order of id. `ray` prints the nearest first, by distance to the
+  millimetre and then by id. A ray has no end, and a box around its start is at distance 0.
+- A camera doesn't roll. Looking straight up or down, its picture's width runs along X. Its field of
+  view is at most 179 degrees, its aspect at most 100, and its depth at most 100,000 km.
+- An object that shrinks keeps its cube, as rule 2 requires.
+- The root and the page file never shrink. Free pages are used again.
+- A change waits for every other command on its store, and a query waits only for a change.
+- If a change reaches the journal but not the page file, as on a full disk, the command succeeds with
+  a warning. Queries see the change, and the next change finishes it first.
