@@ -151,6 +151,28 @@ test "whatever fails, so has a group that's re-filed and grows the root" with sc
   )
 }
 
+// The first sign grows in its cube, the second turns, the third grows out of its cube, and the last
+// goes far enough to grow the root. They start on different pages.
+const reshaped = """
+  0 0,0,0 3,6,3
+  70 3500,0,0 3500.2,2,1.4
+  130 6500,0,0 6900,12,20
+  199 9950,0,90000 9951,2,90001
+  """
+
+test "whatever fails, a group that's turned or scaled is placed entirely or not at all"
+    with scenarios {
+  with_road(() => check_all_or_nothing("place map", reshaped, reads: state))
+}
+
+test "a group is placed as it was given" with scenarios {
+  with_road(() => {
+    expect output_of("place map", reshaped).starts_with("moved 4, re-filed 2,")
+    listed = output_of("list map").lines().map(line => "{line}")
+    expect listed.size == 200 and [0, 70, 130, 199].map(id => listed[id]).join("\n") == reshaped
+  })
+}
+
 test "whatever fails, a group that grows the file is added entirely or not at all" with scenarios {
   with_road(() => check_all_or_nothing("add map", signs(1000, 100, 3), reads: state))
 }
@@ -159,18 +181,28 @@ test "whatever fails, a group is removed entirely or not at all" with scenarios 
   with_road(() => check_all_or_nothing("remove map --stdin", signs(20, 150, 1), reads: state))
 }
 
-table Concurrent | arguments: Str {
-  nudge          | "move map 0 199 --by 1,0,0"
-  carry          | "move map 0 100 --by 0,0,9000"
-  remove         | "remove map 0 150"
-  pick           | "ray map --from -5,1,0.5 --toward 0,1,0.5"
+table Concurrent | arguments: Str                             | input: Str {
+  nudge          | "move map 0 199 --by 1,0,0"                | ""
+  carry          | "move map 0 100 --by 0,0,9000"             | ""
+  place          | "place map"                                | reshaped
+  add            | "add map"                                  | "200 0,0,0 1,2,1\n201 9000,0,0 9001,2,1"
+  remove         | "remove map 0 150"                         | ""
+  pick           | "ray map --from -5,1,0.5 --toward 0,1,0.5" | ""
 }
 
 test "two commands at once act as if one ran after the other" (
   first: Concurrent,
   second: Concurrent,
 ) with scenarios {
-  with_road(() => check_concurrent(first.arguments, second.arguments, reads: state))
+  with_road(
+    () => check_concurrent(
+      first.arguments,
+      second.arguments,
+      reads: state,
+      first_input: first.input,
+      second_input: second.input,
+    )
+  )
 }
 
 // The journal of these signs takes 6 pages, and they add 2 to the page file.
