@@ -6,9 +6,10 @@ import cli
 import io
 import system
 import ./camera
+import ./journal { Journal }
 import ./notation { Mistake, Triple }
 import ./page { Damaged }
-import ./pager { Commit, Unconfirmed }
+import ./pager { Commit, Pager, Unconfirmed }
 import ./ray
 import ./store { Filed, Id, Moves, Object, Refusal }
 
@@ -68,6 +69,23 @@ View is cli.Cli {
 Aim is cli.Cli { from as "--from X,Y,Z", toward as "--toward X,Y,Z" }
 Shift is cli.Cli { by as "--by X,Y,Z" }
 
+// However large its group, a command commits at most once, so a kill can't split the group.
+claim before Pager.commit(_) { not Pager.commit called }
+
+// Nothing else writes to a store, apart from making it and finishing a journal that was left.
+claim never uses files except [
+  files.read,
+  io.lock,
+  io.open_to_write,
+  pager.create,
+  pager.recover,
+  Pager.commit,
+]
+
+spec fn Command.changes_objects(self) -> Bool {
+  self is :add(..) | :move(..) | :place(..) | :remove(..)
+}
+
 data BadLine { number: Int, mistake: Mistake }
 data NoSelection {}
 
@@ -124,6 +142,8 @@ fn print_hits(hits: [store.Hit]) {
 }
 
 fn locate(map: Path, id: Id) -> Filed {
+  claim pager.recover never called
+
   var opened = store.open(map, :reading)
   opened.locate(id)
 }
@@ -142,6 +162,18 @@ fn print_census(census: store.Census) {
 }
 
 fn run(command: Command) {
+  // A command that's refused, or that meets damage or an unusable file, saves no change.
+  claim if fails and not (fails Unconfirmed) { Journal.save never called }
+
+  // Only a command that changes objects writes to an existing store.
+  claim before Pager.commit(_) { command.changes_objects() and not Pager.commit called }
+  claim before pager.recover(_, _, _) { command.changes_objects() }
+  claim before pager.create(_, _) { command is :init(_) }
+
+  // A command says that it changed something only after its commit.
+  claim before print_change(_, _) { Pager.commit returned _ }
+  claim if succeeds and command.changes_objects() { Pager.commit returned _ }
+
   match command {
     :init(map) => store.create(map.path())
     :add(map) => {

@@ -172,6 +172,7 @@ fn Pager.free_page_after(self, number: PageNumber) -> PageNumber? {
 pub fn Pager.commit(take self) -> Commit {
   claim before finish(_, _, _) { Journal.save returned _ }
   claim never uses files except [Journal.save, finish]
+  claim Journal.save.calls.size <= 1
   claim if succeeds and result.page_count > 0 { Journal.save returned _ }
 
   if @header != @saved_header { @put(0, @header.page()) }
