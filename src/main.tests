@@ -101,6 +101,44 @@ test "a ray lists what it meets, nearest first" with scenarios {
 
 fn ids_in(listing: Str) -> List<Text> { listing.lines().map(line => "{line.cut(' ').0}") }
 
+// The ids are in order, and the pages hold these in another: by cube, and then as signed numbers.
+const gantry = """
+  4 10,0,0 400,2,1
+  5 10,0,0 11,2,1
+  9223372036854775807 9,0,0 11,2,1
+  9223372036854775808 10,0,0 11,2,1
+  18446744073709551615 10,0,0 90,2,1
+  """
+
+fn with_gantry(scene: fn()) {
+  scenarios.run(main, autostart: false, () => {
+    _ = output_of("init map")
+    _ = output_of("add map", gantry)
+    scene()
+  })
+}
+
+test "list and view print in order of id, however large" with scenarios {
+  with_gantry(() => {
+    expect output_of(each("list map", "view map --from 0,1,0 --toward 1,1,0")) == "{gantry}\n"
+  })
+}
+
+test "boxes that are equally near along a ray come in order of id" with scenarios {
+  with_gantry(() => {
+    expect output_of("ray map --from 0,1,0.5 --toward 1,1,0.5").lines() == [
+      "9223372036854775807 9,0,0 11,2,1 9",
+      "4 10,0,0 400,2,1 10",
+      "5 10,0,0 11,2,1 10",
+      "9223372036854775808 10,0,0 11,2,1 10",
+      "18446744073709551615 10,0,0 90,2,1 10",
+    ]
+
+    // This one starts inside all of them.
+    expect ids_in(output_of("ray map --from 10.5,1,0.5 --toward 0,0,0")) == ids_in(gantry)
+  })
+}
+
 test "a view lists what's at least partly in it" with scenarios {
   with_village(() => {
     view = "view map --from 0,2,0 --toward 1,2,0"

@@ -200,6 +200,10 @@ pub fn Store.remove(take self, ids: [Id]) -> Removal {
 
 // Returns the objects whose boxes touch the region, in order of id.
 pub fn Store.find(self, region: Region) -> List<Object> {
+  claim if succeeds {
+    every at in 1..result.size { result[at - 1].id <= result[at].id }
+  }
+
   root = @root else return []
   var found = List<Object>()
   octree.scan(
@@ -219,8 +223,17 @@ pub fn Store.all(self) -> List<Object> { @find(Region { sides: [] }) }
 
 pub data Hit { distance: Int, object: Object }
 
+spec fn may_precede(first: Hit, second: Hit) -> Bool {
+  first.distance < second.distance
+    or (first.distance == second.distance and first.object.id <= second.object.id)
+}
+
 // Returns the objects along a ray, nearest first, and in order of id where they're equally near.
 pub fn Store.cast(self, ray: Ray) -> List<Hit> {
+  claim if succeeds {
+    every at in 1..result.size { may_precede(result[at - 1], result[at]) }
+  }
+
   var hits =
     @find(ray.region()).map(object => Hit { distance: ray.distance_to(object.bounds), object })
   hits.sort_by_int(hit => hit.distance)

@@ -148,14 +148,21 @@ type Action = add | shift | place | remove
 type Scale = Int where 8 <= it <= 29
 type Steps = List<Step> where it.size <= 10
 
-test "a store agrees with a plain map" (steps: Steps) {
+// The ids run up from `base`, across 2^63 or around 2^64, where a signed order would differ.
+table Ids  | base: Id {
+  small    | 0
+  middle   | 0x7fff_ffff_ffff_ff80
+  wrapping | 0xffff_ffff_ffff_ff80
+}
+
+test "a store agrees with a plain map" (steps: Steps, numbering: Ids) {
   start_with([])
   var model = Map<Id, MapBounds>()
   for step in steps {
     var rng = random.new(step.seed)
     reach = 1 << step.scale
     ids = List
-      .filled_by(step.count, at => u64(at + step.first))
+      .filled_by(step.count, at => numbering.base +% u64(at + step.first))
       .filter(id => model.has(id) == (step.action != :add))
     objects = ids.map(id => Object { id, bounds: samples.random_box(edit rng, reach) })
     cubes_before = Map.of(if step.action == :add { [] } else { ids }, id => (id, locate(id).cube))
@@ -225,6 +232,15 @@ test "a ray finds what testing every box does" (seed: u64, scale: Scale) {
       object => samples.hits_box(origin, (target.x, target.y, target.z), object.bounds)
     )
   }
+}
+
+test "a ray's hits are ordered by the distance that's printed, and then by id" {
+  // The ray enters these after 1,000.0005 mm and 1,000.1 mm.
+  nearer = Object { id: 2, bounds: box_between((1000, 0, 0), (2000, 9, 9)) }
+  farther = Object { id: 1, bounds: box_between((0, 1, 0), (2000, 9, 9)) }
+  start_with([nearer, farther])
+  expect reader().cast(try ray.through(point(0, 0, 0), point(10_001, 10, 0)))
+    == [Hit { distance: 1000, object: farther }, Hit { distance: 1000, object: nearer }]
 }
 
 test "a query reads few of a large store's pages" {
