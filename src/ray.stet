@@ -1,4 +1,6 @@
 // A ray, as for picking the object under the cursor.
+part proofs/ray
+
 import ./geometry { Bounds, Point, point }
 import ./region { HalfSpace, Region, dot }
 
@@ -27,20 +29,76 @@ pub fn Ray.region(self) -> Region {
   Region { sides: normals.map(normal => HalfSpace { normal, limit: dot(normal, @origin) }) }
 }
 
+// Whether the ray goes at least `halves` half millimetres before it reaches one of the faces that
+// the box turns toward it. It enters the box when it has reached all of those.
+spec fn Ray.is_outside_until(self, bounds: Bounds, halves: Int) -> Bool {
+  Point { x, y, z } = @direction
+  (x > 0 and takes_at_least(@direction, bounds.low.x - @origin.x, x, halves))
+    or (y > 0 and takes_at_least(@direction, bounds.low.y - @origin.y, y, halves))
+    or (z > 0 and takes_at_least(@direction, bounds.low.z - @origin.z, z, halves))
+    or (x < 0 and takes_at_least(@direction, @origin.x - bounds.high.x, -x, halves))
+    or (y < 0 and takes_at_least(@direction, @origin.y - bounds.high.y, -y, halves))
+    or (z < 0 and takes_at_least(@direction, @origin.z - bounds.high.z, -z, halves))
+}
+
+// Whether `gap / step` times the direction's length is at least `halves / 2`. Both are squared.
+spec fn takes_at_least(direction: Point, gap: Int, step: Int, halves: Int) -> Bool {
+  Point { x, y, z } = direction
+  gap > 0 and 4 * gap * gap * (x * x + y * y + z * z) >= halves * halves * step * step
+}
+
 // Returns how far the ray goes before it enters a box that it touches, to the nearest millimetre.
 pub fn Ray.distance_to(self, bounds: Bounds) -> Int {
+  claim result >= 0 and not @is_outside_until(bounds, 2 * result + 1)
+  claim result == 0 or @is_outside_until(bounds, 2 * result - 1)
+
   to_low = bounds.low.minus(@origin)
   to_high = bounds.high.minus(@origin)
-  var steps = 0.0
-  for (step, low, high) in [
-    (@direction.x, to_low.x, to_high.x),
-    (@direction.y, to_low.y, to_high.y),
-    (@direction.z, to_low.z, to_high.z),
-  ] {
-    if step != 0 {
-      steps = max(steps, F64(if step > 0 { low } else { high }) / F64(step))
-    }
+  along_x = @distance_to_slab(@direction.x, to_low.x, to_high.x)
+  along_y = @distance_to_slab(@direction.y, to_low.y, to_high.y)
+  along_z = @distance_to_slab(@direction.z, to_low.z, to_high.z)
+  max(along_x, max(along_y, along_z))
+}
+
+// `step` is the direction's part along one axis, and the box lies from `low` to `high` along it.
+fn Ray.distance_to_slab(self, step: Int, low: Int, high: Int) -> Int {
+  if step > 0 and low > 0 { return scaled_length(@direction, low, step) }
+  if step < 0 and high < 0 { return scaled_length(@direction, -high, -step) }
+  0
+}
+
+// Returns `gap / step` times the direction's length, to the nearest whole number.
+fn scaled_length(direction: Point, gap: Int, step: Int) -> Int {
+  require gap > 0, step > 0
+  claim result >= 0
+  claim every longer: Int {
+    if longer >= result { not takes_at_least(direction, gap, step, 2 * longer + 1) }
   }
 
-  (steps * @direction.vector().length()).round().to_int() else panic("the box is on the ray")
+  claim result == 0 or takes_at_least(direction, gap, step, 2 * result - 1)
+
+  halves_squared = (4 * gap * dot(direction, direction)).mul_div(gap, squared(step), :floor)
+    else panic("the box is on the ray")
+
+  // Floats can fall on the wrong side of a half, so they only give a first guess.
+  guess = F64(gap) / F64(step) * direction.vector().length()
+  var length = guess.round().to_int(0, Int.max_value()) else panic("the box is on the ray")
+  while squared(2 * length + 1) <= halves_squared { length += 1 }
+  while length > 0 and squared(2 * length - 1) > halves_squared {
+    invariant length >= 0 and (2 * length + 1) * (2 * length + 1) > halves_squared
+
+    length -= 1
+  }
+
+  proof compare_squares(direction, gap, step, halves_squared, 2 * length - 1)
+  prove every longer: Int {
+    if longer >= length { not takes_at_least(direction, gap, step, 2 * longer + 1) }
+  } by {
+    prove (2 * longer + 1) * (2 * longer + 1) >= (2 * length + 1) * (2 * length + 1)
+    compare_squares(direction, gap, step, halves_squared, 2 * longer + 1)
+  }
+
+  length
 }
+
+fn squared(number: Int) -> i128 { i128(number) * number }

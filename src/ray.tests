@@ -42,3 +42,55 @@ test "the distance is to where the ray enters, and is 0 from inside" {
   expect ray.distance_to(block(-5, -1, 3, 2)) == 5000
   expect ray.distance_to(block(-1, -1, -1, 2)) == 0
 }
+
+fn distance_to_point(x: Int, y: Int, z: Int) -> Int {
+  ray = through(point(0, 0, 0), point(x, y, z)) else panic("the point isn't the origin")
+  ray.distance_to(box_between((x, y, z), (x, y, z)))
+}
+
+test distance_to_point {
+  1, 1, 0                          => 1  // 1.41
+  1, -1, 1                         => 2  // 1.73
+
+  // These are just short of a half, by less than a float can tell.
+  100_000_000, 0, 10_000           => 100_000_000
+  -5_951_401_686, 7_311_516_896, 0 => 9_427_484_359
+
+  // This is just over one.
+  100_000_000, 1, 10_000           => 100_000_001
+}
+
+test "a distance of exactly a half is rounded up" {
+  ray = try through(point(0, 0, 0), point(3, 0, 4))
+  expect ray.distance_to(box_between((0, 0, 2), (9, 0, 9))) == 3
+}
+
+test "the longest ray's distance is right" {
+  far = geometry.map_reach
+  ray = try through(point(-2 * far, -2 * far, -2 * far), point(2 * far, 2 * far, 2 * far))
+  expect ray.distance_to(box_between((far, far, far), (far, far, far))) == 51_961_524_227
+}
+
+// Finds where a ray enters a box by halving the stretch in which it has to.
+fn measured_distance(ray: Ray, bounds: Bounds, inside: Point) -> F64 {
+  low = bounds.low.minus(ray.origin).vector()
+  high = bounds.high.minus(ray.origin).vector()
+  var before = point(0, 0, 0).vector(), after = inside.minus(ray.origin).vector()
+  for _ in 0..80 {
+    middle = before.mix(after, 0.5)
+    if middle.max(low).min(high) == middle { after = middle } else { before = middle }
+  }
+
+  after.length()
+}
+
+test "the distance is within half a millimetre of where the ray enters" (
+  origin: Corner,
+  a: Corner,
+  b: Corner,
+) {
+  bounds = box_between(a, b)
+  ray = through(point(origin.0, origin.1, origin.2), bounds.center()) else return
+  expect (F64(ray.distance_to(bounds)) - measured_distance(ray, bounds, bounds.center())).abs()
+    < 0.501
+}
