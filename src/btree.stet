@@ -133,40 +133,57 @@ fn Tree.pull_root_up(self, edit pages: Pager) {
   pages.release(only_child)
 }
 
-// Visits records in order, and skips any page whose range of keys isn't wanted. Both ends of a
-// range are included.
+// Reads a node that should be this far above the leaves.
+fn Tree.node_at(self, pages: Pager, number: PageNumber, height: u8) -> Page {
+  content = pages.peek(number)
+  if content.height != height { fail damaged_page(number, "doesn't belong in its tree") }
+  @verify(number, content, none)
+  content
+}
+
+pub fn Tree.leaf(self, pages: Pager, number: PageNumber) -> Page { @node_at(pages, number, 0) }
+
+// Lists the leaves in order, and skips any page whose range of keys isn't wanted. Both ends of a
+// range are included. Only branches are read.
+pub fn Tree.leaves(self, pages: Pager, is_wanted: fn(Key, Key) -> Bool) -> List<PageNumber> {
+  @leaves_below(pages, @root, pages.peek(@root).height, greatest_key, is_wanted)
+}
+
+fn Tree.leaves_below(
+  self,
+  pages: Pager,
+  number: PageNumber,
+  height: u8,
+  end: Key,
+  is_wanted: fn(Key, Key) -> Bool,
+) -> List<PageNumber> {
+  if height == 0 { return [number] }
+
+  branch = @node_at(pages, number, height)
+  count = node.count(branch)
+  var leaves = List<PageNumber>()
+  for slot in 0..count {
+    child_end = if slot + 1 < count { node.key(branch, slot + 1) } else { end }
+    if is_wanted(node.key(branch, slot), child_end) {
+      leaves.append(
+        @leaves_below(pages, node.child(branch, slot), height - 1, child_end, is_wanted)
+      )
+    }
+  }
+
+  leaves
+}
+
+// Visits the records of those leaves, in order.
 pub fn Tree.scan<E>(
   self,
   pages: Pager,
   is_wanted: fn(Key, Key) -> Bool,
   visit: fn(Key, [u8]) fails E,
 ) {
-  @scan_node(pages, @root, none, greatest_key, is_wanted, visit)
-}
-
-fn Tree.scan_node<E>(
-  self,
-  pages: Pager,
-  number: PageNumber,
-  parent_height: u8?,
-  end: Key,
-  is_wanted: fn(Key, Key) -> Bool,
-  visit: fn(Key, [u8]) fails E,
-) {
-  content = pages.peek(number)
-  @verify(number, content, parent_height)
-  count = node.count(content)
-  for slot in 0..count {
-    start = node.key(content, slot)
-    if content.height == 0 {
-      visit(start, node.value(content, slot))
-      continue
-    }
-
-    child_end = if slot + 1 < count { node.key(content, slot + 1) } else { end }
-    if is_wanted(start, child_end) {
-      @scan_node(pages, node.child(content, slot), content.height, child_end, is_wanted, visit)
-    }
+  for number in @leaves(pages, is_wanted) {
+    leaf = @leaf(pages, number)
+    for slot in 0..node.count(leaf) { visit(node.key(leaf, slot), node.value(leaf, slot)) }
   }
 }
 
