@@ -1,7 +1,9 @@
 // A B+ tree in a Pager. Its root stays in one page, however tall it grows.
+part proofs/btree
+
 import ./node { Key, greatest_key, least_key }
 import ./page { Kind, Page, PageNumber, damaged_page }
-import ./pager { Pager }
+import ./pager { Pager, peeks_agree }
 
 pub data Tree { root: PageNumber, leaf_kind: Kind }
 
@@ -133,6 +135,59 @@ fn Tree.pull_root_up(self, edit pages: Pager) {
   pages.release(only_child)
 }
 
+// Whether a record is anywhere below a node, whatever the keys in the branches say.
+pub spec fn is_below(stored: [Page], number: Int, height: Int, key: Key, value: [u8]) -> Bool {
+  decreases height
+
+  content = stored.get(number) else return false
+  any slot in 0..node.count(content) {
+    if height <= 0 {
+      node.key_in(content, slot) == key and node.value_in(content, slot) == value
+    } else {
+      is_below(stored, node.child_in(content, slot), height - 1, key, value)
+    }
+  }
+}
+
+// Whether each record below a branch lies between the keys on either side of its child.
+spec fn is_ordered_below(stored: [Page], number: Int, height: Int) -> Bool {
+  decreases height
+
+  if height <= 0 { return true }
+  branch = stored.get(number) else return true
+  every slot in 0..node.count(branch) {
+    is_ordered_below(stored, node.child_in(branch, slot), height - 1)
+      and every key: Key, value: List<u8> {
+        if is_below(stored, node.child_in(branch, slot), height - 1, key, value) {
+          node.key_in(branch, slot) <= key
+            and (slot + 1 == node.count(branch) or key < node.key_in(branch, slot + 1))
+        }
+      }
+  }
+}
+
+spec fn Tree.height(self, stored: [Page]) -> Int { stored.get(@root)?.height else 0 }
+
+pub spec fn Tree.has(self, stored: [Page], key: Key, value: [u8]) -> Bool {
+  is_below(stored, @root, @height(stored), key, value)
+}
+
+pub spec fn Tree.is_ordered(self, stored: [Page]) -> Bool {
+  is_ordered_below(stored, @root, @height(stored))
+}
+
+pub spec fn is_among(stored: [Page], leaves: [PageNumber], key: Key, value: [u8]) -> Bool {
+  any leaf in leaves { is_below(stored, leaf, 0, key, value) }
+}
+
+pub spec fn is_always_wanted(key: Key, is_wanted: fn(Key, Key) -> Bool) -> Bool {
+  every first: Key, last: Key {
+    if first <= key <= last {
+      if is_wanted(first, last) returns wanted { wanted }
+    }
+  }
+}
+
 // Reads a node that should be this far above the leaves.
 fn Tree.node_at(self, pages: Pager, number: PageNumber, height: u8) -> Page {
   content = pages.peek(number)
@@ -146,6 +201,24 @@ pub fn Tree.leaf(self, pages: Pager, number: PageNumber) -> Page { @node_at(page
 // Lists the leaves in order, and skips any page whose range of keys isn't wanted. Both ends of a
 // range are included. Only branches are read.
 pub fn Tree.leaves(self, pages: Pager, is_wanted: fn(Key, Key) -> Bool) -> List<PageNumber> {
+  // They have only the tree's records.
+  claim every stored: List<Page>, key: Key, value: List<u8> {
+    if succeeds and peeks_agree(stored) and is_among(stored, result, key, value) {
+      @has(stored, key, value)
+    }
+  }
+
+  // A record is only left out if some range around its key isn't wanted.
+  claim every stored: List<Page>, key: Key, value: List<u8> {
+    if succeeds
+        and peeks_agree(stored)
+        and @is_ordered(stored)
+        and @has(stored, key, value)
+        and is_always_wanted(key, is_wanted) {
+      is_among(stored, result, key, value)
+    }
+  }
+
   @leaves_below(pages, @root, pages.peek(@root).height, greatest_key, is_wanted)
 }
 
@@ -157,17 +230,57 @@ fn Tree.leaves_below(
   end: Key,
   is_wanted: fn(Key, Key) -> Bool,
 ) -> List<PageNumber> {
+  claim every stored: List<Page>, key: Key, value: List<u8> {
+    if succeeds and peeks_agree(stored) and is_among(stored, result, key, value) {
+      is_below(stored, number, height, key, value)
+    }
+  }
+
+  claim every stored: List<Page>, key: Key, value: List<u8> {
+    if succeeds
+        and peeks_agree(stored)
+        and is_ordered_below(stored, number, height)
+        and is_below(stored, number, height, key, value)
+        and key <= end
+        and is_always_wanted(key, is_wanted) {
+      is_among(stored, result, key, value)
+    }
+  }
+
   if height == 0 { return [number] }
 
   branch = @node_at(pages, number, height)
   count = node.count(branch)
   var leaves = List<PageNumber>()
   for slot in 0..count {
+    invariant every stored: List<Page> {
+      if peeks_agree(stored) { stored.get(number) == branch }
+    }
+
+    invariant every stored: List<Page>, key: Key, value: List<u8> {
+      if peeks_agree(stored) and is_among(stored, leaves, key, value) {
+        is_below(stored, number, height, key, value)
+      }
+    }
+
+    invariant every stored: List<Page>, key: Key, value: List<u8> {
+      every done in 0..slot {
+        if peeks_agree(stored)
+            and is_ordered_below(stored, number, height)
+            and is_below(stored, node.child_in(branch, done), height - 1, key, value)
+            and key <= end
+            and is_always_wanted(key, is_wanted) {
+          is_among(stored, leaves, key, value)
+        }
+      }
+    }
+
     child_end = if slot + 1 < count { node.key(branch, slot + 1) } else { end }
     if is_wanted(node.key(branch, slot), child_end) {
-      leaves.append(
-        @leaves_below(pages, node.child(branch, slot), height - 1, child_end, is_wanted)
-      )
+      below = @leaves_below(pages, node.child(branch, slot), height - 1, child_end, is_wanted)
+      proof among_joined(leaves, below)
+      proof child_is_below(branch, number, height, slot)
+      leaves.append(below)
     }
   }
 

@@ -36,16 +36,48 @@ pub fn number_value(number: Int) -> [u8; 8] { u64.wrap(number).le_bytes() }
 
 pub fn number_at(bytes: [u8], at: Int) -> Int { Int.wrap(bytes.load_le64(at)) }
 
+// These are what claims call, since they have an answer for any slot.
+pub spec fn key_in(node: Page, slot: Int) -> Key {
+  opaque
+
+  at = slot * record_size(node)
+  (number_in(node.body, at), number_in(node.body, at + 8))
+}
+
+pub spec fn value_in(node: Page, slot: Int) -> [u8] {
+  opaque
+
+  start = slot * record_size(node)
+  end = start + record_size(node)
+  if 0 <= start and end <= node.body.size { node.body[start + key_size..end] } else { [] }
+}
+
+pub spec fn child_in(branch: Page, slot: Int) -> Int {
+  opaque
+
+  number_in(value_in(branch, slot), 0)
+}
+
+spec fn number_in(bytes: [u8], at: Int) -> Int {
+  if 0 <= at <= bytes.size - 8 { number_at(bytes, at) } else { 0 }
+}
+
 pub fn key(node: Page, slot: Int) -> Key {
+  claim result == key_in(node, slot)
+
   at = slot * record_size(node)
   (number_at(node.body, at), number_at(node.body, at + 8))
 }
 
 pub fn value(node: Page, slot: Int) -> [u8] {
+  claim result == value_in(node, slot)
+
   node.body[slot * record_size(node) + key_size..(slot + 1) * record_size(node)]
 }
 
 pub fn child(branch: Page, slot: Int) -> PageNumber {
+  claim if succeeds { result == child_in(branch, slot) }
+
   PageNumber.of(number_at(value(branch, slot), 0))
     else fail page.Damaged { problem: "a branch has an impossible page number" }
 }

@@ -103,6 +103,12 @@ pub fn Pager.peek(self, number: PageNumber) -> Page {
   @cache.get(number) else read_page(@file, number)
 }
 
+// Whether each page that has been peeked at was the one in `stored`. A proof can't know what's on
+// the disk, so a claim about that has this as its condition.
+pub spec fn peeks_agree(stored: [Page]) -> Bool {
+  every Pager.peek(_, number) returned content { stored.get(number) == content }
+}
+
 fn Pager.load(edit self, number: PageNumber) {
   if not @cache.has(number) { @cache[number] = read_page(@file, number) }
 }
