@@ -34,7 +34,12 @@ pub fn is_well_formed(node: Page, leaf_kind: Kind) -> Bool {
 
 pub fn number_value(number: Int) -> [u8; 8] { u64.wrap(number).le_bytes() }
 
-pub fn number_at(bytes: [u8], at: Int) -> Int { Int.wrap(bytes.load_le64(at)) }
+pub fn number_at(bytes: [u8], at: Int) -> Int {
+  require 0 <= at <= bytes.size - 8
+  claim never panics
+
+  Int.wrap(bytes.load_le64(at))
+}
 
 // These are what claims call, since they have an answer for any slot.
 pub spec fn key_in(node: Page, slot: Int) -> Key {

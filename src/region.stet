@@ -56,6 +56,9 @@ pub proof fn skips_nothing(
 // Returns false only if no object that touches the region can be filed in a cube that `root` spans,
 // with a number from `first` to `last`.
 pub fn Region.reaches(self, root: Cube, first: Int, last: Int) -> Bool {
+  decreases root.level
+  claim terminates
+  claim never panics except ["deep recursion"]
   claim every number: Int {
     if first <= number <= last
         and root.spans(number)

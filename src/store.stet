@@ -3,13 +3,15 @@
 // each id's cube. It doesn't name a page, so only re-filing an object changes it.
 //
 // Each change takes the Store and commits once, so a refused group can't be half saved.
+part proofs/store
+
 import bytes { Bytes }
 import ./btree { Tree }
 import ./cubes { Cube, CubeNumber }
 import ./geometry { MapBounds, Point, point }
 import ./node { Key }
 import ./page { Damaged, Page, damaged_page }
-import ./pager { Access, Commit, Pager }
+import ./pager { Access, Commit, Pager, peeks_agree }
 import ./ray { Ray }
 import ./region { Region }
 
@@ -71,6 +73,10 @@ fn decode_point(value: [u8], at: Int) -> Point? {
 }
 
 fn decode_object(key: Key, value: [u8]) -> Object {
+  claim every object: Object {
+    if succeeds { is_record_of(key, value, object) == (object == result) }
+  }
+
   id = u64.wrap(key.1)
   Object { id, bounds: decode_bounds(value) else fail damaged_object(id, "has an impossible box") }
 }
@@ -198,28 +204,125 @@ pub fn Store.remove(take self, ids: [Id]) -> Removal {
   Removal { objects: selected.size, commit: (take @pages).commit() }
 }
 
+spec fn is_record_of(key: Key, value: [u8], object: Object) -> Bool {
+  u64.wrap(key.1) == object.id and decode_bounds(value) == object.bounds
+}
+
+// Whether any leaf of the octree has this object.
+spec fn is_stored(stored: [Page], object: Object) -> Bool {
+  any key: Key, value: List<u8> {
+    octree.has(stored, key, value) and is_record_of(key, value, object)
+  }
+}
+
+// Whether the octree is in order, and each object is under the root and inside its cube.
+spec fn is_sound(stored: [Page], root: Cube?) -> Bool {
+  octree.is_ordered(stored) and every key: Key, value: List<u8>, object: Object {
+    if octree.has(stored, key, value) and is_record_of(key, value, object) {
+      is_well_filed(root, key.0, object)
+    }
+  }
+}
+
+spec fn is_well_filed(root: Cube?, number: Int, object: Object) -> Bool {
+  root is some(top)
+    and top.spans(number)
+    and cubes.found_below(Cube.top(), number).holds(object.bounds)
+}
+
 // Returns the objects whose boxes touch the region, in order of id.
 pub fn Store.find(self, region: Region) -> List<Object> {
+  // In a sound store, these are just the objects that testing every box would find.
+  claim every stored: List<Page>, object: Object {
+    if succeeds and peeks_agree(stored) and is_sound(stored, @root) {
+      result.has(object) == (is_stored(stored, object) and region.touches(object.bounds))
+    }
+  }
+
   claim if succeeds {
     every at in 1..result.size { result[at - 1].id <= result[at].id }
   }
 
   root = @root else return []
+  leaves = octree.leaves(@pages, (first, last) => region.reaches(root, first.0, last.0))
+  prove every stored: List<Page>, key: Key, value: List<u8>, object: Object {
+    if peeks_agree(stored)
+        and is_sound(stored, @root)
+        and octree.has(stored, key, value)
+        and is_record_of(key, value, object)
+        and region.touches(object.bounds) {
+      btree.is_among(stored, leaves, key, value)
+    }
+  } by {
+    is_reached(region, root, key, object)
+  }
+
   var found = List<Object>()
-  octree.scan(
-    @pages,
-    (first, last) => region.reaches(root, first.0, last.0),
-    (key, value) => {
-      object = decode_object(key, value)
-      if region.touches(object.bounds) { found.push(object) }
-    },
-  )
+  for done, number in leaves {
+    invariant every stored: List<Page>, object: Object {
+      if peeks_agree(stored) and found.has(object) {
+        is_stored(stored, object) and region.touches(object.bounds)
+      }
+    }
+
+    invariant every stored: List<Page>, key: Key, value: List<u8>, object: Object {
+      if peeks_agree(stored)
+          and btree.is_among(stored, leaves[..done], key, value)
+          and is_record_of(key, value, object)
+          and region.touches(object.bounds) {
+        found.has(object)
+      }
+    }
+
+    leaf = octree.leaf(@pages, number)
+    prove every stored: List<Page> {
+      if peeks_agree(stored) { stored.get(number) == leaf }
+    }
+
+    proof leaf_has(leaves, done, leaf)
+    found.append(matches_in(leaf, region))
+  }
 
   found.sort_by(object => object.id)
   found
 }
 
-pub fn Store.all(self) -> List<Object> { @find(Region { sides: [] }) }
+fn matches_in(leaf: Page, region: Region) -> List<Object> {
+  claim every object: Object {
+    if succeeds {
+      result.has(object)
+        == (is_in_leaf(leaf, node.count(leaf), object) and region.touches(object.bounds))
+    }
+  }
+
+  var found = List<Object>()
+  for slot in 0..node.count(leaf) {
+    invariant every other: Object {
+      found.has(other) == (is_in_leaf(leaf, slot, other) and region.touches(other.bounds))
+    }
+
+    object = decode_object(node.key(leaf, slot), node.value(leaf, slot))
+    if region.touches(object.bounds) { found.push(object) }
+  }
+
+  found
+}
+
+spec fn is_in_leaf(leaf: Page, count: Int, object: Object) -> Bool {
+  any slot in 0..count {
+    is_record_of(node.key_in(leaf, slot), node.value_in(leaf, slot), object)
+  }
+}
+
+pub fn Store.all(self) -> List<Object> {
+  claim every stored: List<Page>, object: Object {
+    if succeeds and peeks_agree(stored) and is_sound(stored, @root) {
+      result.has(object) == is_stored(stored, object)
+    }
+  }
+
+  @find(Region { sides: [] })
+}
 
 pub data Hit { distance: Int, object: Object }
 
@@ -230,6 +333,17 @@ spec fn may_precede(first: Hit, second: Hit) -> Bool {
 
 // Returns the objects along a ray, nearest first, and in order of id where they're equally near.
 pub fn Store.cast(self, ray: Ray) -> List<Hit> {
+  claim every stored: List<Page>, object: Object {
+    if succeeds and peeks_agree(stored) and is_sound(stored, @root) {
+      result.any(hit => hit.object == object)
+        == (is_stored(stored, object) and ray.region().touches(object.bounds))
+    }
+  }
+
+  claim if succeeds {
+    every hit in result { hit.distance == ray.distance_to(hit.object.bounds) }
+  }
+
   claim if succeeds {
     every at in 1..result.size { may_precede(result[at - 1], result[at]) }
   }
