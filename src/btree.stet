@@ -302,8 +302,12 @@ pub fn Tree.scan<E>(
 
 // Verifies the tree's order and fullness, and returns the numbers of its pages.
 pub fn Tree.check(self, pages: Pager) -> List<PageNumber> {
+  claim every stored: List<Page> {
+    if succeeds and peeks_agree(stored) { @is_ordered(stored) }
+  }
+
   var numbers = List<PageNumber>()
-  @check_node(pages, @root, none, (least_key, greatest_key), edit numbers)
+  @check_node(pages, @root, pages.peek(@root).height, (least_key, greatest_key), edit numbers)
   numbers
 }
 
@@ -311,26 +315,60 @@ fn Tree.check_node(
   self,
   pages: Pager,
   number: PageNumber,
-  parent_height: u8?,
+  height: u8,
   range: (Key, Key),
   edit numbers: List<PageNumber>,
 ) {
-  content = pages.peek(number)
-  @verify(number, content, parent_height)
-  numbers.push(number)
-  if parent_height is not none and node.is_underfull(content) {
-    fail damaged_page(number, "is nearly empty")
+  claim every stored: List<Page> {
+    if succeeds and peeks_agree(stored) { is_ordered_below(stored, number, height) }
   }
 
-  keys = List.filled_by(node.count(content), slot => node.key(content, slot)) + [range.1]
-  starts_well = if content.height == 0 { keys[0] >= range.0 } else { keys[0] == range.0 }
+  claim every stored: List<Page> {
+    if succeeds and peeks_agree(stored) { is_within(stored, number, height, range.0, range.1) }
+  }
+
+  content = @node_at(pages, number, height)
+  numbers.push(number)
+  if number != @root and node.is_underfull(content) { fail damaged_page(number, "is nearly empty") }
+
+  count = node.count(content)
+  first = if count > 0 { node.key(content, 0) } else { range.1 }
+  starts_well = if height == 0 { first >= range.0 } else { first == range.0 }
   if not starts_well { fail damaged_page(number, "starts with the wrong key") }
 
-  for slot in 0..node.count(content) {
-    if keys[slot] >= keys[slot + 1] { fail damaged_page(number, "has keys out of order") }
-    if content.height > 0 {
-      child_range = (keys[slot], keys[slot + 1])
-      @check_node(pages, node.child(content, slot), content.height, child_range, edit numbers)
+  for slot in 0..count {
+    invariant every stored: List<Page> {
+      if peeks_agree(stored) { stored.get(number) == content }
+    }
+
+    invariant range.0 <= key_or_end(content, slot, range.1)
+    invariant every done in 0..slot {
+      range.0
+        <= node.key_in(content, done)
+        < key_or_end(content, done + 1, range.1)
+        <= key_or_end(content, slot, range.1)
+    }
+
+    invariant every stored: List<Page> {
+      every done in 0..slot {
+        if height > 0 and peeks_agree(stored) {
+          is_ordered_below(stored, node.child_in(content, done), height - 1)
+            and is_within(
+              stored,
+              node.child_in(content, done),
+              height - 1,
+              node.key_in(content, done),
+              key_or_end(content, done + 1, range.1),
+            )
+        }
+      }
+    }
+
+    start = node.key(content, slot)
+    end = if slot + 1 < count { node.key(content, slot + 1) } else { range.1 }
+    if start >= end { fail damaged_page(number, "has keys out of order") }
+    if height > 0 {
+      @check_node(pages, node.child(content, slot), height - 1, (start, end), edit numbers)
     }
   }
 }

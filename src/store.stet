@@ -82,7 +82,7 @@ fn decode_object(key: Key, value: [u8]) -> Object {
 }
 
 fn decode_cube(id: Id, number: Int) -> Cube {
-  claim if succeeds { result.is_on_grid() }
+  claim if succeeds { result.number == number and result.is_on_grid() }
 
   Cube.numbered(CubeNumber.of(number) else fail damaged_object(id, "has an impossible cube"))
 }
@@ -354,30 +354,61 @@ pub fn Store.cast(self, ray: Ray) -> List<Hit> {
   hits
 }
 
+fn Store.check_filing(self, leaf: Page) {
+  claim every object: Object {
+    every slot in 0..node.count(leaf) {
+      if succeeds and is_record_of(node.key_in(leaf, slot), node.value_in(leaf, slot), object) {
+        is_well_filed(@root, node.key_in(leaf, slot).0, object)
+      }
+    }
+  }
+
+  for slot in 0..node.count(leaf) {
+    key = node.key(leaf, slot)
+    object = decode_object(key, node.value(leaf, slot))
+    cube = decode_cube(object.id, key.0)
+    if not cube.holds(object.bounds) { fail damaged_object(object.id, "sticks out of its cube") }
+    if not (@root is some(root) and root.spans(cube.number)) {
+      fail damaged_object(object.id, "is outside the root")
+    }
+  }
+}
+
 pub data Census { objects: Int, cubes: Int, pages: Int, free_pages: Int, root: Cube? }
 
 // Reads the whole store, and fails if any rule about its contents is broken.
 pub fn Store.check(self) -> Census {
+  claim every stored: List<Page> {
+    if succeeds and peeks_agree(stored) { is_sound(stored, @root) }
+  }
+
   used = octree.check(@pages) + index.check(@pages) + [summary_page]
   @pages.check_usage(used)
 
   var filings = List<(Int, Int)>(), occupied = 0, last_cube = -1
-  octree.scan(
-    @pages,
-    (_, _) => true,
-    (key, value) => {
-      object = decode_object(key, value)
-      cube = decode_cube(object.id, key.0)
-      if not cube.holds(object.bounds) { fail damaged_object(object.id, "sticks out of its cube") }
-      if not (@root is some(root) and root.spans(cube.number)) {
-        fail damaged_object(object.id, "is outside the root")
+  leaves = octree.leaves(@pages, (_, _) => true)
+  for done, number in leaves {
+    invariant every stored: List<Page>, key: Key, value: List<u8>, object: Object {
+      if peeks_agree(stored)
+          and btree.is_among(stored, leaves[..done], key, value)
+          and is_record_of(key, value, object) {
+        is_well_filed(@root, key.0, object)
       }
+    }
 
-      if cube.number != last_cube { occupied += 1 }
-      last_cube = cube.number
-      filings.push((key.1, cube.number))
-    },
-  )
+    leaf = octree.leaf(@pages, number)
+    prove every stored: List<Page> {
+      if peeks_agree(stored) { stored.get(number) == leaf }
+    }
+
+    @check_filing(leaf)
+    for slot in 0..node.count(leaf) {
+      (cube_number, id) = node.key(leaf, slot)
+      if cube_number != last_cube { occupied += 1 }
+      last_cube = cube_number
+      filings.push((id, cube_number))
+    }
+  }
 
   var entries = List<(Int, Int)>()
   index.scan(
