@@ -67,6 +67,12 @@ pub fn open(folder: Path, access: Access) -> Pager {
 
   first = cache.get(0) else read_page(file, 0)
   header = bytes.try_decode<FileHeader>(first.body) else fail damaged_page(0, "isn't a header")
+
+  // If the header's last write was lost, a commit would cut off the pages that it doesn't count.
+  if access == :writing and file.size() > header.page_count * page_size {
+    fail damaged_page(0, "is older than the file")
+  }
+
   Pager { folder, lock, file, saved_header: header, header, cache }
 }
 

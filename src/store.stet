@@ -240,7 +240,7 @@ pub fn Store.find(self, region: Region) -> List<Object> {
   }
 
   claim if succeeds {
-    every at in 1..result.size { result[at - 1].id <= result[at].id }
+    every at in 1..result.size { result[at - 1].id < result[at].id }
   }
 
   root = @root else return []
@@ -284,6 +284,12 @@ pub fn Store.find(self, region: Region) -> List<Object> {
   }
 
   found.sort_by(object => object.id)
+
+  // An older copy of a leaf can still have an object that has since been re-filed.
+  for at in 1..found.size {
+    if found[at - 1].id == found[at].id { fail damaged_object(found[at].id, "is filed twice") }
+  }
+
   found
 }
 
@@ -328,7 +334,7 @@ pub data Hit { distance: Int, object: Object }
 
 spec fn may_precede(first: Hit, second: Hit) -> Bool {
   first.distance < second.distance
-    or (first.distance == second.distance and first.object.id <= second.object.id)
+    or (first.distance == second.distance and first.object.id < second.object.id)
 }
 
 // Returns the objects along a ray, nearest first, and in order of id where they're equally near.
