@@ -139,3 +139,10 @@ test "the check finds misplaced keys, and lost or shared pages" {
   _ = node.put(edit pages.change(3), (500, 0), value_for(0))
   expect tree.check(pages) fails Damaged { problem: "page 3 has keys out of order" }
 }
+
+test "the check finds a page that's under a quarter full" {
+  var pages = empty_tree()
+  fill(edit pages, shuffled(100, 1))
+  _ = node.split_off(edit pages.change(2), 14)
+  expect tree.check(pages) fails Damaged { problem: "page 2 is nearly empty" }
+}

@@ -23,6 +23,10 @@ pub fn Journal.save(self, path: Path) {
 
 // Returns none if there's no journal, which means that the last change was finished.
 pub fn load(path: Path) -> Journal? {
+  // A journal that can't be read is never taken for a missing one.
+  claim if succeeds and result is none { io.open failed io.Error { reason: :missing, .. } }
+  claim if succeeds { read_image never failed }
+
   file = io.open(path) catch io.Error { reason: :missing, .. } { return none }
   (_, first) = read_image(file, 0)
   if first.kind != :journal_header { fail damage() }

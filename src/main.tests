@@ -236,6 +236,30 @@ fn saved_pages() -> List<u8> {
 
 fn damage(problem: Str) -> CommandResult { failure(3, "the store is damaged: {problem}") }
 
+test "whichever page is corrupt, a command reports it or never needed it" with scenarios {
+  with_road(() => {
+    command = each(
+      "list map",
+      "show map 100",
+      "ray map --from 0,1,0 --toward 1,1,0",
+      "move map 0 199 --by 0,0,9000",
+      "remove map 100",
+    )
+    good = saved_pages()
+    right_answer = CommandResult { stdout: output_of(command) }
+    expect good.size == 10 * page.page_size
+
+    number = each(0..10)
+    var pages = copy good
+    pages[number * page.page_size + 40] ^= 1
+    write_file("map/pages", pages)
+    report = damage("page {number} is corrupt")
+    expect run_command("check map") == report
+    result = run_command(command)
+    expect result == right_answer or (result == report and saved_pages() == pages)
+  })
+}
+
 // The leaves at the two ends of the road.
 const near_leaf = 7
 const far_leaf = 9

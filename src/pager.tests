@@ -97,6 +97,39 @@ test "no part of a damaged journal is applied" {
   expect io.read("map/pages") == before
 }
 
+test "nor is a journal with a changed bit in any page, and a reader doesn't go around it" {
+  create("map", [marked(1), marked(2)])
+  before = io.read("map/pages")
+  interrupt_change()
+  position = each(0..5)
+  Fs.files["map/journal"][position * page_size + 16] ^= 1
+  expect open("map", each(Access.all)) fails Damaged { problem: "the journal is corrupt" }
+  expect io.read("map/pages") == before and io.exists("map/journal")
+}
+
+test "a journal has to start with its own header" {
+  create("map", [marked(1), marked(2)])
+  interrupt_change()
+  (_, header) = try page.from_image(io.read("map/journal")[..page_size])
+  impostor = each(Page { ..header, kind: :summary }, Page { ..header, body: [] })
+  Fs.files["map/journal"][..page_size].copy_from(impostor.image(0))
+  expect open("map", :writing) fails Damaged { problem: "the journal is corrupt" }
+}
+
+test "a journal that can't be opened isn't taken for a missing one" {
+  create("map", [marked(1)])
+  io.make_folders("map/journal")
+  expect open("map", each(Access.all)) fails io.Error { reason: :is_folder, .. }
+}
+
+test "a page that's in use is never handed out as a free one" {
+  create("map", [marked(1)])
+  var pages = open("map", :writing)
+  pages.release(1)
+  pages.change(1).kind = each(page.Kind.objects, :ids, :branch, :summary)
+  expect pages.allocate(marked(2)) fails Damaged { problem: "page 1 is listed as free, but isn't" }
+}
+
 test "a new store doesn't replace an old one, or inherit its journal" {
   create("map", [marked(1), marked(2)])
   expect create("map", []) fails io.Error { reason: :exists, .. }
