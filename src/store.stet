@@ -52,6 +52,8 @@ fn octree_key(cube: Cube, id: Id) -> Key { (cube.number, Int.wrap(id)) }
 fn damaged_object(id: Id, problem: Str) -> Damaged { Damaged { problem: "object {id} {problem}" } }
 
 fn encode_bounds(bounds: MapBounds) -> List<u8> {
+  claim decode_bounds(result) == bounds
+
   var value = List<u8>()
   for corner in [bounds.low, bounds.high] {
     for coordinate in [corner.x, corner.y, corner.z] { value.put_le_i64(coordinate) }
@@ -91,6 +93,13 @@ fn decode_cube(id: Id, number: Int) -> Cube {
 fn Store.file(edit self, cube: Cube, object: Object) {
   proved require cube.is_on_grid() and cube.holds(object.bounds)
   claim if succeeds { @root is some(root) and root.spans(cube.number) }
+
+  // The root never lets go of a cube, whose objects no query would find again.
+  claim every number: Int {
+    if old @root is some(former) and former.spans(number) {
+      @root is some(root) and root.spans(number)
+    }
+  }
 
   octree.put(edit @pages, octree_key(cube, object.id), encode_bounds(object.bounds))
   grown = cubes.grown_root(@root else cube, cube)

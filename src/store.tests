@@ -56,6 +56,15 @@ test "the root grows outward in any direction, and nothing is re-filed" {
   expect locate(1).cube == home
 }
 
+test "the root doesn't shrink, whatever size of object comes or goes" {
+  start_with([sign(1, -9_999_000), sign(2, 9_999_000)])
+  root = reader().root
+  _ = writer().add([Object { id: 3, bounds: block(0, 0, 0, 9 << each(0..=20)) }])
+  expect reader().root == root and reader().all().size == 3
+  _ = writer().remove([1, 2, 3])
+  expect reader().root == root
+}
+
 test "an id that's taken or repeated refuses the whole group" {
   start_with([sign(5, 0)])
   expect writer().add([sign(1, 0), sign(5, 9)]) fails Refusal.taken(5)
