@@ -12,22 +12,69 @@ pub fn through(origin: Point, target: Point) -> Ray? {
   if direction == point(0, 0, 0) { none } else { Ray { origin, direction } }
 }
 
+// Along one axis, a ray is between a box's faces from time `entry / speed` to `exit / speed`.
+spec data Crossing { entry: Int, exit: Int, speed: Int }
+
+spec fn crossing(from: Int, step: Int, low: Int, high: Int) -> Crossing {
+  if step >= 0 {
+    Crossing { entry: low - from, exit: high - from, speed: step }
+  } else {
+    Crossing { entry: from - high, exit: from - low, speed: -step }
+  }
+}
+
+spec fn Ray.along_x(self, bounds: Bounds) -> Crossing {
+  crossing(@origin.x, @direction.x, bounds.low.x, bounds.high.x)
+}
+
+spec fn Ray.along_y(self, bounds: Bounds) -> Crossing {
+  crossing(@origin.y, @direction.y, bounds.low.y, bounds.high.y)
+}
+
+spec fn Ray.along_z(self, bounds: Bounds) -> Crossing {
+  crossing(@origin.z, @direction.z, bounds.low.z, bounds.high.z)
+}
+
+spec fn Crossing.is_ahead(self) -> Bool { @exit >= 0 and (@speed > 0 or @entry <= 0) }
+
+spec fn Crossing.overlaps(self, other: Crossing) -> Bool {
+  @entry * other.speed <= other.exit * @speed and other.entry * @speed <= @exit * other.speed
+}
+
+// The textbook test: at some time after it starts, the ray is between all three pairs of faces.
+pub spec fn Ray.meets(self, bounds: Bounds) -> Bool {
+  (x, y, z) = (@along_x(bounds), @along_y(bounds), @along_z(bounds))
+  x.is_ahead()
+    and y.is_ahead()
+    and z.is_ahead()
+    and x.overlaps(y)
+    and y.overlaps(z)
+    and z.overlaps(x)
+}
+
 // A box that the ray misses is either behind its origin along an axis, or beside its line when
 // seen along an axis.
 pub fn Ray.region(self) -> Region {
+  claim every bounds: Bounds { result.touches(bounds) == @meets(bounds) }
+
   Point { x, y, z } = @direction
-  var normals = List<Point>()
-  for axis in [point(1, 0, 0), point(0, 1, 0), point(0, 0, 1)] {
-    if dot(axis, @direction) <= 0 { normals.push(axis) }
-    if dot(axis, @direction) >= 0 { normals.push(axis.negated()) }
+  proof sides_match_crossings(self)
+  Region {
+    sides: [
+      @side(point(-x.sign(), 0, 0)),
+      @side(point(0, -y.sign(), 0)),
+      @side(point(0, 0, -z.sign())),
+      @side(point(0, -z, y)),
+      @side(point(0, z, -y)),
+      @side(point(z, 0, -x)),
+      @side(point(-z, 0, x)),
+      @side(point(-y, x, 0)),
+      @side(point(y, -x, 0)),
+    ],
   }
-
-  for across in [point(0, -z, y), point(z, 0, -x), point(-y, x, 0)] {
-    normals.extend([across, across.negated()])
-  }
-
-  Region { sides: normals.map(normal => HalfSpace { normal, limit: dot(normal, @origin) }) }
 }
+
+fn Ray.side(self, normal: Point) -> HalfSpace { HalfSpace { normal, limit: dot(normal, @origin) } }
 
 // Whether the ray goes at least `halves` half millimetres before it reaches one of the faces that
 // the box turns toward it. It enters the box when it has reached all of those.

@@ -15,7 +15,7 @@ pub data Region { sides: List<HalfSpace> }
 
 pub fn dot(a: Point, b: Point) -> i128 { i128(a.x) * b.x + i128(a.y) * b.y + i128(a.z) * b.z }
 
-fn HalfSpace.touches(self, bounds: Bounds) -> Bool {
+pub fn HalfSpace.touches(self, bounds: Bounds) -> Bool {
   deepest = point(
     if @normal.x >= 0 { bounds.low.x } else { bounds.high.x },
     if @normal.y >= 0 { bounds.low.y } else { bounds.high.y },

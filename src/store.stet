@@ -351,7 +351,7 @@ pub fn Store.cast(self, ray: Ray) -> List<Hit> {
   claim every stored: List<Page>, object: Object {
     if succeeds and peeks_agree(stored) and is_sound(stored, @root) {
       result.any(hit => hit.object == object)
-        == (is_stored(stored, object) and ray.region().touches(object.bounds))
+        == (is_stored(stored, object) and ray.meets(object.bounds))
     }
   }
 
