@@ -43,7 +43,12 @@ pub fn Camera.region(self) -> Region {
   // If a box is outside the view, a gap shows along the normal of a face of one of them, or along a
   // direction that crosses an edge of each. The faces alone would let in boxes beside a corner.
   var directions = [forward] + axes[..]
-  for at, edge in edges { directions.push(edge.cross(edges[(at + 1) % 4])) }
+  for sign in [-1.0, 1.0] {
+    // Crossing two edges would give these too, but loses most of its digits in a narrow view.
+    directions.push(right + forward.scale(sign * half_width))
+    directions.push(up + forward.scale(sign * half_height))
+  }
+
   for edge in edges + [right, up] {
     for axis in axes { directions.push(edge.cross(axis)) }
   }

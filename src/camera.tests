@@ -22,9 +22,10 @@ test "the view ends at each of its six faces" {
   expect not sees_point(camera, 0, sign * 10_001, 10_000)
 }
 
-test "looking straight down, the picture is wide along X" {
-  camera = looking(point(0, -1, 0))
-  expect sees_point(camera, 15_000, -10_000, 0) and not sees_point(camera, 0, -10_000, 15_000)
+test "looking straight up or down, the picture is wide along X" {
+  y = each(-10_000, 10_000)
+  camera = looking(point(0, y, 0))
+  expect sees_point(camera, 15_000, y, 0) and not sees_point(camera, 0, y, 15_000)
 }
 
 test "a box around the whole view is in it" {
@@ -98,6 +99,14 @@ fn would_draw(camera: Camera, bounds: Bounds, margin: F64) -> Bool {
   })
 }
 
+fn expect_as_drawn(camera: Camera, region: Region, bounds: Bounds) {
+  if region.touches(bounds) {
+    expect would_draw(camera, bounds, 3.0)
+  } else {
+    expect not would_draw(camera, bounds, -3.0)
+  }
+}
+
 type Scale = Int where 10 <= it <= 32
 
 test "the view has the boxes that a renderer would draw, to within 3 mm" (seed: u64, scale: Scale) {
@@ -112,10 +121,67 @@ test "the view has the boxes that a renderer would draw, to within 3 mm" (seed: 
       box_between(samples.random_corner(edit rng, reach), samples.random_corner(edit rng, reach))
     }
 
-    if region.touches(bounds) {
-      expect would_draw(camera, bounds, 3.0)
-    } else {
-      expect not would_draw(camera, bounds, -3.0)
-    }
+    expect_as_drawn(camera, region, bounds)
   }
+}
+
+// Returns the point that's `depth` ahead, at a place in the picture from -1 to 1 each way.
+fn in_picture(camera: Camera, across: F64, above: F64, depth: F64) -> Point {
+  gaze = camera.gaze.direction.vector()
+  yaw = gaze.x.atan2(gaze.z)
+  pitch = gaze.y.atan2(gaze.xz().length())
+  half_height = depth * (camera.field_of_view.to_radians() / 2.0).tan()
+  x = across * half_height * camera.aspect
+  y = above * half_height
+  ahead = depth * pitch.cos() - y * pitch.sin()
+  offset = vec3(
+    x * yaw.cos() + ahead * yaw.sin(),
+    depth * pitch.sin() + y * pitch.cos(),
+    ahead * yaw.cos() - x * yaw.sin(),
+  )
+  camera.gaze.origin.plus(rounded(offset))
+}
+
+// Random boxes are seldom this close to the view's surface.
+test "so it does for small boxes at its faces, edges and corners, with any lens" (
+  seed: u64,
+  scale: Scale,
+) {
+  var rng = random.new(seed)
+  usual = samples.random_camera(edit rng, 1 << scale)
+  camera = Camera {
+    ..usual,
+    field_of_view: try rng.choice([usual.field_of_view, 0.001, 179.0]),
+    aspect: try rng.choice([usual.aspect, 0.001, 100.0]),
+    far: try rng.choice([usual.far, farthest]),
+  }
+
+  region = camera.region()
+  for _ in 0..200 {
+    across = try rng.choice([-1.0, 1.0, 2.0 * rng.float() - 1.0])
+    above = try rng.choice([-1.0, 1.0, 2.0 * rng.float() - 1.0])
+    depth =
+      try rng.choice([camera.near, camera.far, camera.near + rng.below(usual.far - usual.near)])
+    (x, y, z) = samples.random_corner(edit rng, 12)
+    low = in_picture(camera, across, above, F64(depth)).plus(point(x - 4, y - 4, z - 4))
+    bounds = geometry.map_bounds(low, low.plus(point(8, 8, 8))) else continue
+    expect_as_drawn(camera, region, bounds)
+  }
+}
+
+test "a very narrow view leaves out a box that's 4 mm beside it" {
+  camera = Camera {
+    gaze: Ray {
+      origin: point(1_593_007_290, 2_382_884_761, -3_462_776_427),
+      direction: point(291, -920, 662),
+    },
+    field_of_view: 0.001,
+    aspect: 0.001,
+    near: 944_263_066,
+    far: farthest,
+  }
+
+  low = point(2_149_678_710, 622_929_678, -2_196_396_728)
+  bounds = Bounds { low, high: low.plus(point(8, 8, 8)) }
+  expect not would_draw(camera, bounds, 4.0) and not camera.region().touches(bounds)
 }
