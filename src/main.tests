@@ -49,6 +49,16 @@ test "a listing can be used as a selection, even if it's empty" with scenarios {
   })
 }
 
+test "ids on the command line and on standard input make one set" with scenarios {
+  with_village(() => {
+    expect output_of("move map 1 2 --stdin --by 0,1,0", "3\n1\n3").starts_with("moved 3,")
+    expect output_of("list map").lines()
+      == ["1 10,1,4 10.2,3.5,5", "2 40,1,-30 60,10,-18", "3 100,1,-6 400,13,6"]
+    expect output_of("remove map 1 3 1 --stdin", "3").starts_with("removed 2,")
+    expect ids_in(output_of("list map")) == ["2"]
+  })
+}
+
 test "show and check say how objects are filed" with scenarios {
   with_village(() => {
     expect output_of("show map 1").lines() == [
@@ -147,17 +157,34 @@ test "a view lists what's at least partly in it" with scenarios {
     expect ids_in(output_of("{view} --near 11 --far 100")) == ["2", "3"]
     expect ids_in(output_of("{view} --fov 10")) == ["3"]
     expect ids_in(output_of("{view} --fov 10 --aspect 4")) == ["2", "3"]
+    expect output_of("{view} --fov 179 --aspect 100 --near 0 --far 100000000")
+      == output_of("list map")
 
     bad = each(
       "--fov 0",
+      "--fov 179.001",
       "--fov 180",
       "--fov nan",
       "--aspect 0",
+      "--aspect 100.001",
       "--near -1",
       "--near 5 --far 5",
       "--far 100000001",
     )
     expect run_command("{view} {bad}").exit_code == 2
+  })
+}
+
+test "by default, a view is 60 degrees high, 16 by 9, and from 0.1 to 1,000 m deep" with scenarios {
+  // Each odd point is just inside a face, and the next is just outside it.
+  spots = [
+    "100,57.7,0", "100,57.8,0", "100,0,102.6", "100,0,102.7", "0.1,0,0", "0.099,0,0", "1000,0,0",
+    "1000.001,0,0",
+  ]
+  scenarios.run(main, autostart: false, () => {
+    _ = output_of("init map")
+    _ = output_of("add map", List.filled_by(8, at => "{at + 1} {spots[at]} {spots[at]}\n").join(""))
+    expect ids_in(output_of("view map --from 0,0,0 --toward 1,0,0")) == ["1", "3", "5", "7"]
   })
 }
 
@@ -178,6 +205,14 @@ fn with_road(scene: fn()) {
 }
 
 const state: List<Text> = ["list map", "check map"]
+
+test "whatever fails, a store is made entirely or not at all" with scenarios {
+  scenarios.run(main, autostart: false, () => {
+    // An init that fails may leave the folder that it made, so here that's there from the start.
+    write_file("map/notes.txt", "")
+    check_all_or_nothing("init map", reads: state)
+  })
+}
 
 test "whatever fails, a nudged group has moved entirely or stayed put" with scenarios {
   with_road(() => check_all_or_nothing("move map 0 100 199 --by 1,0,0", reads: state))

@@ -54,6 +54,18 @@ test "free pages are used again before the file grows" {
   expect List.filled_by(3, _ => later.allocate(marked(0))) == [2, 1, 3]
 }
 
+test "readers share a store, and a writer has it to itself" {
+  create("map", [marked(1)])
+  holder = each(Access.all)
+  _pages = open("map", holder)
+  expect io.lock("map/", wait: 1s) fails io.Error { reason: :busy, .. }
+  if holder == :reading {
+    expect marks() == [1]
+  } else {
+    expect io.lock("map/", wait: 1s, shared: true) fails io.Error { reason: :busy, .. }
+  }
+}
+
 test "a reader sees an interrupted change, and a writer finishes it" {
   create("map", [marked(1), marked(2)])
   interrupt_change()
