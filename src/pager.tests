@@ -128,7 +128,7 @@ test "a journal has to start with its own header" {
   expect open("map", :writing) fails Damaged { problem: "the journal is corrupt" }
 }
 
-test "a journal that can't be opened isn't taken for a missing one" {
+test "a journal that can't be read isn't taken for a missing one" {
   create("map", [marked(1)])
   io.make_folders("map/journal")
   expect open("map", each(Access.all)) fails io.Error { reason: :is_folder, .. }
