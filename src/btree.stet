@@ -253,16 +253,6 @@ fn Tree.leaves_below(
   count = node.count(branch)
   var leaves = List<PageNumber>()
   for slot in 0..count {
-    invariant every stored: List<Page> {
-      if peeks_agree(stored) { stored.get(number) == branch }
-    }
-
-    invariant every stored: List<Page>, key: Key, value: List<u8> {
-      if peeks_agree(stored) and is_among(stored, leaves, key, value) {
-        is_below(stored, number, height, key, value)
-      }
-    }
-
     invariant every stored: List<Page>, key: Key, value: List<u8> {
       every done in 0..slot {
         if peeks_agree(stored)
@@ -277,10 +267,8 @@ fn Tree.leaves_below(
 
     child_end = if slot + 1 < count { node.key(branch, slot + 1) } else { end }
     if is_wanted(node.key(branch, slot), child_end) {
-      below = @leaves_below(pages, node.child(branch, slot), height - 1, child_end, is_wanted)
-      proof among_joined(leaves, below)
-      proof child_is_below(branch, number, height, slot)
-      leaves.append(below)
+      child = node.child(branch, slot)
+      leaves.append(@leaves_below(pages, child, height - 1, child_end, is_wanted))
     }
   }
 

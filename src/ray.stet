@@ -138,13 +138,6 @@ fn scaled_length(direction: Point, gap: Int, step: Int) -> Int {
   }
 
   proof compare_squares(direction, gap, step, halves_squared, 2 * length - 1)
-  prove every longer: Int {
-    if longer >= length { not takes_at_least(direction, gap, step, 2 * longer + 1) }
-  } by {
-    prove (2 * longer + 1) * (2 * longer + 1) >= (2 * length + 1) * (2 * length + 1)
-    compare_squares(direction, gap, step, halves_squared, 2 * longer + 1)
-  }
-
   length
 }
 

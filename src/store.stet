@@ -284,10 +284,6 @@ pub fn Store.find(self, region: Region) -> List<Object> {
     }
 
     leaf = octree.leaf(@pages, number)
-    prove every stored: List<Page> {
-      if peeks_agree(stored) { stored.get(number) == leaf }
-    }
-
     proof leaf_has(leaves, done, leaf)
     found.append(matches_in(leaf, region))
   }

@@ -1,5 +1,6 @@
 part of store
 
+// No range of keys around a match is skipped.
 proof fn is_reached(region: Region, root: Cube, key: Key, object: Object) {
   require root.is_on_grid(), is_well_filed(root, key.0, object), region.touches(object.bounds)
   claim btree.is_always_wanted(key, (first, last) => region.reaches(root, first.0, last.0))
@@ -7,6 +8,7 @@ proof fn is_reached(region: Region, root: Cube, key: Key, object: Object) {
   cubes.same_path(Cube.top(), root, key.0)
 }
 
+// What one more leaf adds to the records of those before it.
 proof fn leaf_has(leaves: [page.PageNumber], done: Int, leaf: Page) {
   require 0 <= done < leaves.size
   claim every stored: List<Page>, object: Object {
