@@ -124,8 +124,7 @@ fn scaled_length(direction: Point, gap: Int, step: Int) -> Int {
 
   claim result == 0 or takes_at_least(direction, gap, step, 2 * result - 1)
 
-  halves_squared = (4 * gap * dot(direction, direction)).mul_div(gap, squared(step), :floor)
-    else panic("the box is on the ray")
+  halves_squared = times_square(4 * dot(direction, direction), gap, step)
 
   // Floats can fall on the wrong side of a half, so they only give a first guess.
   guess = F64(gap) / F64(step) * direction.vector().length()
@@ -139,6 +138,18 @@ fn scaled_length(direction: Point, gap: Int, step: Int) -> Int {
 
   proof compare_squares(direction, gap, step, halves_squared, 2 * length - 1)
   length
+}
+
+// Returns `number` times the square of `gap / step`, rounded down. It divides in two stages, since
+// the whole product can pass 128 bits, where `mul_div` is slow.
+fn times_square(number: i128, gap: Int, step: Int) -> i128 {
+  require number >= 0, gap > 0, step > 0
+  claim result * (step * step) <= number * gap * gap < (result + 1) * (step * step)
+
+  once = number * gap
+  twice = once / step * gap + once % step * gap / step
+  prove twice * step <= once * gap < (twice + 1) * step
+  twice / step
 }
 
 fn squared(number: Int) -> i128 { i128(number) * number }
