@@ -1,6 +1,9 @@
 # Notes
 
 ## Open questions about the spec
+- **Should an older copy of a page count as damage under rule 6?** We trust the disk to keep a write
+  that it has confirmed, so such a page can be read as scenery (see README.md). To notice it, each
+  page's version would have to be kept in another page, and a nudge could no longer change just one.
 - **Does "inside a camera's view" mean wholly inside?** We list every object whose box has any point
   in the view, since an editor has to draw a bridge that's only partly on screen.
 - **What's stored with a box?** The spec names only the box. We store it under a number that the
@@ -28,7 +31,8 @@
 - Blank lines and lines that start with `#` are skipped.
 - A length that's finer than a millimetre is refused, and never rounded.
 - `list` and `view` print in order of id. `ray` prints the nearest first, by distance to the
-  millimetre and then by id. A ray has no end, and a box around its start is at distance 0.
+  millimetre and then by id. A half is rounded up. A ray has no end, and a box around its start is
+  at distance 0.
 - A camera doesn't roll. Looking straight up or down, its picture's width runs along X. Its field of
   view is at most 179 degrees, its aspect at most 100, and its depth at most 100,000 km.
 - An object that shrinks keeps its cube, as rule 2 requires.
@@ -36,3 +40,4 @@
 - A change waits for every other command on its store, and a query waits only for a change.
 - If a change reaches the journal but not the page file, as on a full disk, the command succeeds with
   a warning. Queries see the change, and the next change finishes it first.
+- An `init` that fails may leave an empty folder, and can be run again there.
