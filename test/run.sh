@@ -11,3 +11,14 @@ awk 'BEGIN { for (i = 0; i < 5000; i++) print i, i ",0,700.5", i + 1 ",2,701.5" 
 "$PROGRAM" list map > listed
 cmp expected listed
 "$PROGRAM" check map
+
+# A query has let go of the store by the time it prints, so whoever reads it can make a change
+# before reading the rest.
+for query in list "view --from -5,1,701 --toward 0,1,701 --far 9000" \
+  "ray --from -5,1,701 --toward 0,1,701"; do
+  "$PROGRAM" $query map | {
+    read -r id _
+    timeout 30 "$PROGRAM" move map "$id" --by 0,0.001,0 || { echo "held up by $query"; exit 1; }
+    [ "$(wc -l)" -eq 4999 ]
+  }
+done
