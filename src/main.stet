@@ -82,6 +82,9 @@ claim never uses files except [
   Pager.commit,
 ]
 
+// Only `run` opens a store, and it prints nothing, so no store is locked while output is waiting.
+claim never uses pager.open except [run]
+
 spec fn Command.changes_objects(self) -> Bool {
   self is :add(..) | :move(..) | :place(..) | :remove(..)
 }
@@ -162,6 +165,9 @@ fn print_census(census: store.Census) {
 }
 
 fn run(command: Command) {
+  claim never uses Console
+  claim never uses Stdout
+
   // A command that's refused, or that meets damage or an unusable file, saves no change.
   claim if fails and not (fails Unconfirmed) { Journal.save never called }
 
