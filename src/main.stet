@@ -85,9 +85,21 @@ claim never uses files except [
 // Only `run` opens a store, and it prints nothing, so no store is locked while output is waiting.
 claim never uses pager.open except [run]
 
+// A command says that it changed something only after its commit.
+claim before print_change(_, _) { Pager.commit returned _ }
+
 spec fn Command.changes_objects(self) -> Bool {
   self is :add(..) | :move(..) | :place(..) | :remove(..)
 }
+
+// What a command has to say, once it has let go of the store.
+type Outcome =
+  | created
+  | changed(summary: Text, Commit)
+  | shown(Filed)
+  | found(List<Object>)
+  | hit(List<store.Hit>)
+  | checked(store.Census)
 
 data BadLine { number: Int, mistake: Mistake }
 data NoSelection {}
@@ -130,10 +142,6 @@ fn print_change(summary: Str, commit: Commit) {
   }
 }
 
-fn print_moves(moves: Moves) {
-  print_change("moved {moves.objects}, re-filed {moves.refiled}", moves.commit)
-}
-
 fn print_objects(objects: [Object]) {
   for object in objects { Console.print(notation.object_text(object)) }
 }
@@ -142,13 +150,6 @@ fn print_hits(hits: [store.Hit]) {
   for hit in hits {
     Console.print("{notation.object_text(hit.object)} {notation.metres(hit.distance)}")
   }
-}
-
-fn locate(map: Path, id: Id) -> Filed {
-  claim pager.recover never called
-
-  var opened = store.open(map, :reading)
-  opened.locate(id)
 }
 
 fn print_filed(filed: Filed) {
@@ -164,7 +165,29 @@ fn print_census(census: store.Census) {
   if census.root is some(root) { Console.print("root side: {notation.metres(root.side())}") }
 }
 
-fn run(command: Command) {
+fn print_outcome(outcome: Outcome) {
+  match outcome {
+    :created => {}
+    :changed(summary, commit) => print_change(summary, commit)
+    :shown(filed) => print_filed(filed)
+    :found(objects) => print_objects(objects)
+    :hit(hits) => print_hits(hits)
+    :checked(census) => print_census(census)
+  }
+}
+
+fn locate(map: Path, id: Id) -> Filed {
+  claim pager.recover never called
+
+  var opened = store.open(map, :reading)
+  opened.locate(id)
+}
+
+fn moved(moves: Moves) -> Outcome {
+  :changed("moved {moves.objects}, re-filed {moves.refiled}", moves.commit)
+}
+
+fn run(command: Command) -> Outcome {
   claim never uses Console
   claim never uses Stdout
 
@@ -176,35 +199,37 @@ fn run(command: Command) {
   claim before pager.recover(_, _, _) { command.changes_objects() }
   claim before pager.create(_, _) { command is :init(_) }
 
-  // A command says that it changed something only after its commit.
-  claim before print_change(_, _) { Pager.commit returned _ }
+  claim if succeeds { (result is :changed(..)) == command.changes_objects() }
   claim if succeeds and command.changes_objects() { Pager.commit returned _ }
 
   match command {
-    :init(map) => store.create(map.path())
+    :init(map) => {
+      store.create(map.path())
+      :created
+    }
     :add(map) => {
       objects = read_lines(notation.read_object)
       commit = store.open(map.path(), :writing).add(objects)
-      print_change("added {objects.size}", commit)
+      :changed("added {objects.size}", commit)
     }
     :move(map, ids, shift) => {
       selected = read_selection(ids, shift.stdin)
-      print_moves(store.open(map.path(), :writing).shift(selected, shift.by.point))
+      moved(store.open(map.path(), :writing).shift(selected, shift.by.point))
     }
     :place(map) => {
       objects = read_lines(notation.read_object)
-      print_moves(store.open(map.path(), :writing).place(objects))
+      moved(store.open(map.path(), :writing).place(objects))
     }
     :remove(map, ids, selection) => {
       selected = read_selection(ids, selection.stdin)
       removal = store.open(map.path(), :writing).remove(selected)
-      print_change("removed {removal.objects}", removal.commit)
+      :changed("removed {removal.objects}", removal.commit)
     }
-    :show(map, id) => print_filed(locate(map.path(), id))
-    :list(map) => print_objects(store.open(map.path(), :reading).all())
-    :view(map, view) => print_objects(store.open(map.path(), :reading).find(view.camera().region()))
-    :ray(map, aim) => print_hits(store.open(map.path(), :reading).cast(gaze(aim.from, aim.toward)))
-    :check(map) => print_census(store.open(map.path(), :reading).check())
+    :show(map, id) => :shown(locate(map.path(), id))
+    :list(map) => :found(store.open(map.path(), :reading).all())
+    :view(map, view) => :found(store.open(map.path(), :reading).find(view.camera().region()))
+    :ray(map, aim) => :hit(store.open(map.path(), :reading).cast(gaze(aim.from, aim.toward)))
+    :check(map) => :checked(store.open(map.path(), :reading).check())
   }
 }
 
@@ -223,7 +248,7 @@ fn report(exit_code: u8, message: Str) -> u8 {
 
 fn main() -> u8 {
   command = cli.read<Command>("scenery") catch e { return cli.report(e) }
-  run(command) catch failure {
+  outcome = run(command) catch failure {
     return match failure {
       Refusal(refusal) => report(1, refusal_text(refusal))
       BadLine(line) => report(1, "line {line.number}: {line.mistake.message}")
@@ -235,5 +260,6 @@ fn main() -> u8 {
     }
   }
 
+  print_outcome(outcome)
   0
 }
