@@ -119,6 +119,21 @@ test "nor is a journal with a changed bit in any page, and a reader doesn't go a
   expect io.read("map/pages") == before and io.exists("map/journal")
 }
 
+fn journal_image(position: Int) -> List<u8> {
+  copy Fs.files["map/journal"][position * page_size..(position + 1) * page_size]
+}
+
+fn overwrite_journal(position: Int, image: [u8]) {
+  Fs.files["map/journal"][position * page_size..(position + 1) * page_size].copy_from(image)
+}
+
+test "nor is a journal that has one of its pages in another's place" {
+  create("map", [marked(1), marked(2)])
+  interrupt_change()
+  overwrite_journal(3, journal_image(2))
+  expect marks() fails Damaged { problem: "the journal is corrupt" }
+}
+
 test "a journal has to start with its own header" {
   create("map", [marked(1), marked(2)])
   interrupt_change()
