@@ -134,6 +134,33 @@ test "nor is a journal that has one of its pages in another's place" {
   expect marks() fails Damaged { problem: "the journal is corrupt" }
 }
 
+type Position = Int where 0 <= it < 5
+
+// The stray page is whole. It's from this journal, the page file, or the journal of another change.
+test "whatever page strays into a journal, the change is read as it was saved or not at all" (
+  position: Position,
+  other_mark: u8,
+) {
+  create("map", [marked(1), marked(2)])
+  var strays = io.read("map/pages").chunks(page_size).map(image => copy image)
+  other_pages = List.filled_by(each(2, 4), number => (PageNumber(number), marked(other_mark)))
+  Journal { old_page_count: 3, pages: other_pages }.save("map/journal")
+  strays.append(List.filled_by(other_pages.size + 1, journal_image))
+  interrupt_change()
+  strays.append(List.filled_by(5, journal_image))
+
+  saved = journal.load("map/journal")
+  right_image = journal_image(position)
+  for stray in strays {
+    overwrite_journal(position, stray)
+    if stray == right_image {
+      expect journal.load("map/journal") == saved
+    } else {
+      expect journal.load("map/journal") fails Damaged { problem: "the journal is corrupt" }
+    }
+  }
+}
+
 test "a journal has to start with its own header" {
   create("map", [marked(1), marked(2)])
   interrupt_change()
