@@ -2,19 +2,33 @@
 // and the change has happened from the moment that it exists. Copying its pages to their places
 // can then be interrupted and repeated any number of times.
 import bytes { Bytes }
+import crc
 import io
 import ./page { Damaged, Page, PageNumber, page_size }
 
 // `old_page_count` is the size of the page file before the change.
 pub data Journal { old_page_count: PageNumber, pages: List<(PageNumber, Page)> }
 
-data JournalHeader { old_page_count: PageNumber, image_count: Size }
+// A journal that an earlier version left has no checksum.
+data JournalHeader { old_page_count: PageNumber, image_count: Size, checksum: u32? = none }
 JournalHeader is Bytes { is_saved = true }
+
+// Each image is whole if its own checksum is right, but only this shows that they belong together.
+fn Journal.checksum(self) -> u32 {
+  var checksum: u32 = 0
+  for (number, content) in @pages { checksum = crc.crc32c(checksum, content.image(number)) }
+  checksum
+}
 
 pub fn Journal.save(self, path: Path) {
   claim if succeeds { io.save_with returned _ }
 
-  header = JournalHeader { old_page_count: @old_page_count, image_count: @pages.size }
+  header = JournalHeader {
+    old_page_count: @old_page_count,
+    image_count: @pages.size,
+    checksum: @checksum(),
+  }
+
   io.save_with(path, add => {
     add(Page { kind: :journal_header, body: bytes.encode(header) }.image(0))
     for (number, content) in @pages { add(content.image(number)) }
@@ -34,7 +48,10 @@ pub fn load(path: Path) -> Journal? {
   header = bytes.try_decode<JournalHeader>(first.body) else fail damage()
   var pages = List<(PageNumber, Page)>()
   for position in 1..=header.image_count { pages.push(read_image(file, position)) }
-  Journal { old_page_count: header.old_page_count, pages }
+  loaded = Journal { old_page_count: header.old_page_count, pages }
+  if header.checksum is some(checksum) and checksum != loaded.checksum() { fail damage() }
+
+  loaded
 }
 
 fn read_image(file: io.File, position: Int) -> (PageNumber, Page) {

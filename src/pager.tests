@@ -161,6 +161,19 @@ test "whatever page strays into a journal, the change is read as it was saved or
   }
 }
 
+// This is what a journal's header held before it had a checksum.
+data EarlierHeader { old_page_count: PageNumber, image_count: Size }
+EarlierHeader is Bytes
+
+test "a journal that an earlier version left is still finished" {
+  create("map", [marked(1), marked(2)])
+  interrupt_change()
+  body = bytes.encode(EarlierHeader { old_page_count: 3, image_count: 4 })
+  overwrite_journal(0, Page { kind: :journal_header, body }.image(0))
+  _ = open("map", :writing)
+  expect marks() == [3, 4, 5] and not io.exists("map/journal")
+}
+
 test "a journal has to start with its own header" {
   create("map", [marked(1), marked(2)])
   interrupt_change()
