@@ -295,6 +295,14 @@ test "whichever page is corrupt, a command reports it or never needed it" with s
   })
 }
 
+test "check doesn't pass a file that's longer than a change accepts" with scenarios {
+  with_village(() => {
+    write_file("map/pages", saved_pages() + [0])
+    expect run_command("move map 1 --by 1,0,0") == damage("page 0 is older than the file")
+    expect run_command("check map") == damage("page 0 is older than the file")
+  })
+}
+
 // The leaves at the two ends of the road.
 const near_leaf = 7
 const far_leaf = 9
