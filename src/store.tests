@@ -95,6 +95,31 @@ test "the check finds a misfiled object" {
   expect store.check() fails Damaged(damage) and damage.problem == sabotage.problem
 }
 
+fn check_store() -> Census { reader().check() }
+
+type Harm = grow(u16) | cut(u16) | flip(u16) | copy_page(from: u8, to: u8)
+
+test "the check notices any harm to the file, even to a free page or past the end" (harm: Harm) {
+  start_with(road(200, 50))
+  _ = writer().remove(List.filled_by(100, at => u64(at)))
+  census = check_store()
+  good = io.read("map/pages")
+  expect census.free_pages > 0
+
+  edit file = Fs.files["map/pages"]
+  match harm {
+    :grow(count) => file.grow_by(count, 0)
+    :cut(count) => file.truncate(good.size - count % good.size)
+    :flip(at) => file[at % good.size] ^= 1
+    :copy_page(from, to) => {
+      image = good[from % census.pages * page_size..][..page_size]
+      file[to % census.pages * page_size..][..page_size].copy_from(image)
+    }
+  }
+
+  if file != good { expect check_store() fails Damaged { .. } }
+}
+
 // Compares the file itself, and doesn't rely on what the commit reports.
 fn pages_changed_by(change: fn()) -> Int {
   before = io.read("map/pages")
