@@ -35,6 +35,11 @@ fn journal_path(folder: Path) -> Path { "{folder}/journal" }
 
 fn FileHeader.page(self) -> Page { Page { kind: :file_header, body: bytes.encode(self) } }
 
+// If the header's last write was lost, a commit would cut off the pages that it doesn't count.
+fn FileHeader.check_size(self, file: io.File) {
+  if file.size() > @page_count * page_size { fail damaged_page(0, "is older than the file") }
+}
+
 // Makes a store whose pages are numbered from 1.
 pub fn create(folder: Path, pages: [Page]) {
   io.make_folders(folder)
@@ -68,10 +73,7 @@ pub fn open(folder: Path, access: Access) -> Pager {
   first = cache.get(0) else read_page(file, 0)
   header = bytes.try_decode<FileHeader>(first.body) else fail damaged_page(0, "isn't a header")
 
-  // If the header's last write was lost, a commit would cut off the pages that it doesn't count.
-  if access == :writing and file.size() > header.page_count * page_size {
-    fail damaged_page(0, "is older than the file")
-  }
+  if access == :writing { header.check_size(file) }
 
   Pager { folder, lock, file, saved_header: header, header, cache }
 }
@@ -154,7 +156,8 @@ pub fn Pager.release(edit self, number: PageNumber) {
   @header.first_free = number
 }
 
-// Verifies that each page after the header is either in `used` or free, and only once.
+// Verifies that each page after the header is either in `used` or free, and only once, and that the
+// file holds nothing else.
 pub fn Pager.check_usage(self, used: [PageNumber]) {
   var seen = Set<PageNumber>.of([0]), next_free = @header.first_free
   for number in used { @mark(edit seen, number) }
@@ -166,6 +169,8 @@ pub fn Pager.check_usage(self, used: [PageNumber]) {
   for number in 0..@page_count() {
     if not seen.has(number) { fail damaged_page(number, "is neither used nor free") }
   }
+
+  @header.check_size(@file)
 }
 
 fn Pager.mark(self, edit seen: Set<PageNumber>, number: PageNumber) {
