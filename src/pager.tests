@@ -1,4 +1,5 @@
 import system { FakeDisk }
+import tasks
 import ./page { Damaged }
 
 with Fs, Disk, FileInfo, FileControl = FakeDisk.new()
@@ -64,6 +65,35 @@ test "readers share a store, and a writer has it to itself" {
   } else {
     expect io.lock("map/", wait: 1s, shared: true) fails io.Error { reason: :busy, .. }
   }
+}
+
+// Runs one query after another for ten seconds, as a viewport would.
+fn keep_reading(start: Duration, query_time: Duration) {
+  _ = tasks.sleep(start)
+  end = Clock.monotonic() + 10s
+  while Clock.monotonic() < end {
+    _pages = open("map", :reading)
+    _ = tasks.sleep(query_time)
+  }
+}
+
+// Returns how long a writer that comes at `start` has to wait.
+fn writer_wait(start: Duration) -> Duration {
+  _ = tasks.sleep(start)
+  asked = Clock.monotonic()
+  _ = open("map", :writing)
+  Clock.monotonic() - asked
+}
+
+test "a writer gets its turn between two readers whose queries always overlap" {
+  create("map", [marked(1)])
+  (_, _, waited) = tasks.all(
+    () => keep_reading(0ms, 100ms),
+    () => keep_reading(50ms, 100ms),
+    () => writer_wait(1s),
+  )
+
+  expect waited < 110ms
 }
 
 test "a reader sees an interrupted change, and a writer finishes it" {
