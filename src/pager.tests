@@ -96,6 +96,26 @@ test "a writer gets its turn between two readers whose queries always overlap" {
   expect waited < 110ms
 }
 
+data Viewport { start_ms: u8, query_ms: QueryMs }
+type QueryMs = Int where 100 <= it <= 500
+type Viewports = List<Viewport> where it.size <= 4
+
+test "a writer waits only for the queries that had begun when it came" (
+  viewports: Viewports,
+  start_ms: u8,
+) {
+  create("map", [marked(1)])
+  (_, waited) = tasks.all(
+    () => tasks.map(viewports, viewport => {
+      keep_reading(Duration.from_ms(viewport.start_ms), Duration.from_ms(viewport.query_ms))
+    }),
+    () => writer_wait(Duration.from_ms(start_ms)),
+  )
+
+  longest_query = viewports.map(viewport => viewport.query_ms).max() else 0
+  expect waited < Duration.from_ms(longest_query) + 10ms
+}
+
 test "a reader sees an interrupted change, and a writer finishes it" {
   create("map", [marked(1), marked(2)])
   interrupt_change()
