@@ -76,6 +76,7 @@ claim before Pager.commit(_) { not Pager.commit called }
 claim never uses files except [
   files.read,
   io.lock,
+  io.File.lock,
   io.open_to_write,
   pager.create,
   pager.recover,

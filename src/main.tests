@@ -91,7 +91,7 @@ test "a refused command changes nothing" with scenarios {
 
 test "a missing or damaged store is reported" with scenarios {
   with_village(() => {
-    expect run_command("list elsewhere") == failure(3, `"elsewhere/": no such file or folder`)
+    expect run_command("list elsewhere") == failure(3, `"elsewhere/pages": no such file or folder`)
     var pages = saved_pages()
     pages[2 * page.page_size + 40] ^= 1
     write_file("map/pages", pages)

@@ -53,13 +53,25 @@ pub fn create(folder: Path, pages: [Page]) {
   io.save_new(pages_path(folder), images)
 }
 
-// Waits until there's no writer, and if this is a writer, no reader either.
-pub fn open(folder: Path, access: Access) -> Pager {
-  lock = io.lock("{folder}/", shared: access == :reading)
-  file = match access {
+fn open_page_file(folder: Path, access: Access) -> io.File {
+  match access {
     :reading => io.open(pages_path(folder))
     :writing => io.open_to_write(pages_path(folder), create: false)
   }
+}
+
+// Readers that overlap could keep a writer out of the folder for good. So whoever is waiting for
+// the folder holds a lock on the page file meanwhile, and newcomers wait behind a writer there.
+fn wait_for_turn(folder: Path, access: Access) -> io.Lock {
+  turnstile = open_page_file(folder, access)
+  turnstile.lock(shared: access == :reading)
+  io.lock("{folder}/", shared: access == :reading)
+}
+
+// Waits until there's no writer, and if this is a writer, no reader either.
+pub fn open(folder: Path, access: Access) -> Pager {
+  lock = wait_for_turn(folder, access)
+  file = open_page_file(folder, access)
 
   // A reader leaves an interrupted change for the next writer, and reads it from the journal.
   var cache = Map<PageNumber, Page>()
