@@ -18,6 +18,10 @@ test "blank lines and comments are skipped" {
   expect read_object(line) is none and read_id(line) is none
 }
 
+test "a comment in a Czech code page is skipped" {
+  expect read_object(concat(["# stodola u ", [0xf8], "eky"])) is none
+}
+
 test "each mistake is named" {
   expect read_object([0xff]) fails Mistake.not_utf8
   expect read_object(each("1 0,0,0", "1 0,0,0 1,1,1 barn")) fails Mistake.wrong_shape
