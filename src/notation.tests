@@ -22,6 +22,11 @@ test "a comment in a Czech code page is skipped" {
   expect read_object(concat(["# stodola u ", [0xf8], "eky"])) is none
 }
 
+test "so is a comment with any bytes at all" (comment: List<u8>) {
+  line = concat([each("#", " \t#"), comment])
+  expect read_object(line) is none and read_id(line) is none
+}
+
 test "each mistake is named" {
   expect read_object([0xff]) fails Mistake.not_utf8
   expect read_object(each("1 0,0,0", "1 0,0,0 1,1,1 barn")) fails Mistake.wrong_shape
