@@ -46,10 +46,10 @@ pub table Mistake | message: Str {
   inside_out      | "the first corner has to be the lower one on every axis"
 }
 
-// Returns none for a blank line or a comment.
+// Returns none for a blank line, or for a comment in any encoding.
 fn words_of(line: [u8]) -> List<Str>? {
-  words = (line.utf8() else fail Mistake.not_utf8).words().list()
-  if (try words.first()).starts_with("#") { none } else { words }
+  if (try line.words().first()).starts_with("#") { return none }
+  (line.utf8() else fail Mistake.not_utf8).words().list()
 }
 
 fn read_corner(word: Str) -> Point {
