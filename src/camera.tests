@@ -22,6 +22,12 @@ test "the view ends at each of its six faces" {
   expect not sees_point(camera, 0, sign * 10_001, 10_000)
 }
 
+test "a point that's only just inside the top of the picture is seen" {
+  // At 100 m, the top is 36,397.02 mm up.
+  camera = Camera { ..looking(point(1, 0, 0)), field_of_view: 40.0, near: 100, far: 1_000_000 }
+  expect sees_point(camera, 100_000, 36_397, 0) and not sees_point(camera, 100_000, 36_398, 0)
+}
+
 test "looking straight up or down, the picture is wide along X" {
   y = each(-10_000, 10_000)
   camera = looking(point(0, y, 0))
