@@ -105,17 +105,24 @@ fn would_draw(camera: Camera, bounds: Bounds, margin: F64) -> Bool {
   })
 }
 
+// How far outside the view a listed box may be. That's a micrometre, and grows to 3 mm for the
+// largest view, whose corners are over a billion kilometres away.
+fn allowance(camera: Camera) -> F64 {
+  half_height = F64(camera.far) * (camera.field_of_view.to_radians() / 2.0).tan()
+  max(0.001, 3.0 * max(half_height, half_height * camera.aspect) / 1.146e15)
+}
+
 fn expect_as_drawn(camera: Camera, region: Region, bounds: Bounds) {
   if region.touches(bounds) {
-    expect would_draw(camera, bounds, 3.0)
+    expect would_draw(camera, bounds, allowance(camera))
   } else {
-    expect not would_draw(camera, bounds, -3.0)
+    expect not would_draw(camera, bounds, -0.001)  // The renderer rounds too.
   }
 }
 
 type Scale = Int where 10 <= it <= 32
 
-test "the view has the boxes that a renderer would draw, to within 3 mm" (seed: u64, scale: Scale) {
+test "the view has the boxes that a renderer would draw" (seed: u64, scale: Scale) {
   var rng = random.new(seed)
   reach = 1 << scale
   camera = samples.random_camera(edit rng, reach)
@@ -172,6 +179,51 @@ test "so it does for small boxes at its faces, edges and corners, with any lens"
     low = in_picture(camera, across, above, F64(depth)).plus(point(x - 4, y - 4, z - 4))
     bounds = geometry.map_bounds(low, low.plus(point(8, 8, 8))) else continue
     expect_as_drawn(camera, region, bounds)
+  }
+}
+
+// An angle whose sine and cosine are these fractions of `whole`.
+data Angle { sine: Int, cosine: Int, whole: Int }
+type Side = Int where 1 <= it <= 12
+type Sign = Int where -1 <= it <= 1
+
+fn angle(a: Side, b: Side) -> Angle {
+  Angle { sine: a * a - b * b, cosine: 2 * a * b, whole: a * a + b * b }
+}
+
+// With such angles and a 90 degree lens, points of the view's surface have whole coordinates.
+test "a point that's exactly on a face, an edge or a corner is in the view" (
+  origin: samples.Corner,
+  turns: (Side, Side, Side, Side),
+  aspect: Side,
+  depths: (u8, u8),
+  across: Sign,
+  above: Sign,
+) {
+  (yaw, pitch) = (angle(turns.0, turns.1), angle(turns.2, turns.3))
+  forward = [yaw.sine * pitch.cosine, yaw.whole * pitch.sine, yaw.cosine * pitch.cosine]
+  right = [yaw.cosine * pitch.whole, 0, -yaw.sine * pitch.whole]
+  up = [-yaw.sine * pitch.sine, yaw.whole * pitch.cosine, -yaw.cosine * pitch.sine]
+  length = yaw.whole * pitch.whole
+
+  (near, far) = (Int(depths.0), Int(depths.0) + depths.1 + 2)
+  from = point(origin.0, origin.1, origin.2)
+  camera = Camera {
+    gaze: Ray { origin: from, direction: point(forward[0], forward[1], forward[2]) },
+    field_of_view: 90.0,
+    aspect: F64(aspect),
+    near: near * length + each(0, 1) * (length - 1),
+    far: far * length + each(0, 1),
+  }
+
+  region = camera.region()
+  for depth in [near, near + 1, far].filter(depth => depth * length >= camera.near) {
+    offset = List.filled_by(3, axis => {
+      depth * (forward[axis] + across * aspect * right[axis] + above * up[axis])
+    })
+
+    spot = from.plus(point(offset[0], offset[1], offset[2]))
+    expect region.touches(Bounds { low: spot, high: spot })
   }
 }
 
