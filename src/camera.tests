@@ -108,8 +108,9 @@ fn would_draw(camera: Camera, bounds: Bounds, margin: F64) -> Bool {
 // How far outside the view a listed box may be. That's a micrometre, and grows to 3 mm for the
 // largest view, whose corners are over a billion kilometres away.
 fn allowance(camera: Camera) -> F64 {
-  half_height = F64(camera.far) * (camera.field_of_view.to_radians() / 2.0).tan()
-  max(0.001, 3.0 * max(half_height, half_height * camera.aspect) / 1.146e15)
+  slope = (camera.field_of_view.to_radians() / 2.0).tan()
+  to_corner = F64(camera.far) * vec3(1.0, slope, slope * camera.aspect).length()
+  max(0.001, 3.0 * to_corner / 1.146e15)
 }
 
 fn expect_as_drawn(camera: Camera, region: Region, bounds: Bounds) {
