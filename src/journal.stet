@@ -22,6 +22,7 @@ fn Journal.checksum(self) -> u32 {
 
 pub fn Journal.save(self, path: Path) {
   claim if succeeds { io.save_with returned _ }
+  claim before io.save_with(_, durable, _) { durable }
 
   header = JournalHeader {
     old_page_count: @old_page_count,
@@ -65,6 +66,13 @@ fn damage() -> Damaged { Damaged { problem: "the journal is corrupt" } }
 pub fn Journal.apply(self, file: io.File) {
   claim if succeeds { io.File.sync returned _ }
   claim before io.File.write_at(_, _, _) { io.File.sync never called }
+  claim if succeeds {
+    every entry in @pages {
+      any io.File.write_at(_, at, image) returned _ {
+        at == entry.0 * page_size and image == entry.1.image(entry.0)
+      }
+    }
+  }
 
   // If an earlier try failed to sync, the blocks that it added may be unusable until they're cut
   // off.

@@ -99,7 +99,7 @@ fn recover(folder: Path, file: io.File, interrupted: Journal) {
 }
 
 fn finish(folder: Path, file: io.File, change: Journal) {
-  claim before io.remove(_, _) { Journal.apply returned _ }
+  claim before io.remove(_, _) { Journal.apply(change, _) returned _ }
 
   change.apply(file)
 
@@ -146,6 +146,8 @@ pub fn Pager.change(edit self, number: PageNumber) -> edit Page fails io.Error |
 }
 
 pub fn Pager.put(edit self, number: PageNumber, take content: Page) {
+  claim @changed.has(number) and @cache.get(number) == old content
+
   @cache[number] = content
   @changed.add(number)
 }
@@ -197,21 +199,47 @@ fn Pager.free_page_after(self, number: PageNumber) -> PageNumber? {
   (link else fail damaged_page(number, "is listed as free, but isn't")).next
 }
 
+spec fn has_page(
+  pages: [(PageNumber, Page)],
+  number: PageNumber,
+  cache: Map<PageNumber, Page>,
+) -> Bool {
+  any entry in pages { entry.0 == number and cache.get(number) == entry.1 }
+}
+
+// Moves the changed pages out of the cache, in order.
+fn Pager.take_changes(edit self) -> List<(PageNumber, Page)> {
+  claim every number in @changed { has_page(result, number, old @cache) }
+
+  numbers = @changed.keys().sorted()
+  var pages = List<(PageNumber, Page)>()
+  for done, number in numbers {
+    invariant every other, content in @cache { (old @cache).get(other) == content }
+    invariant every taken in numbers[..done] { has_page(pages, taken, old @cache) }
+
+    pages.push((number, @cache.swap_remove(number) else panic("a changed page is cached")))
+  }
+
+  pages
+}
+
 // If this returns, the change is durable.
 pub fn Pager.commit(take self) -> Commit {
-  claim before finish(_, _, _) { Journal.save returned _ }
+  claim before finish(_, _, change) { Journal.save(change, _) returned _ }
   claim never uses files except [Journal.save, finish]
   claim Journal.save.calls.size <= 1
   claim if succeeds and result.page_count > 0 { Journal.save returned _ }
 
+  // The journal holds every page that was changed, as it is now. The header is made afresh.
+  claim if succeeds and not (old @changed).is_empty() { Journal.save returned _ }
+  claim before Journal.save(saved, _) {
+    every number in old @changed { number == 0 or has_page(saved.pages, number, old @cache) }
+  }
+
   if @header != @saved_header { @put(0, @header.page()) }
   if @changed.is_empty() { return Commit { page_count: 0 } }
 
-  pages = @changed.keys().sorted().map(number => {
-    (number, @cache.swap_remove(number) else panic("a changed page is cached"))
-  })
-
-  change = Journal { old_page_count: @saved_header.page_count, pages }
+  change = Journal { old_page_count: @saved_header.page_count, pages: @take_changes() }
   change.save(journal_path(@folder)) catch cause { fail Unconfirmed { cause } }
 
   // The change has happened now. To report a failure would make the caller move its group twice.
