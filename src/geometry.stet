@@ -69,7 +69,7 @@ pub fn Bounds.center(self) -> Point {
   point((@low.x + @high.x) >> 1, (@low.y + @high.y) >> 1, (@low.z + @high.z) >> 1)
 }
 
-spec fn is_offset(from: Point, to: Point, offset: Point) -> Bool {
+pub spec fn is_offset(from: Point, to: Point, offset: Point) -> Bool {
   to.x - from.x == offset.x and to.y - from.y == offset.y and to.z - from.z == offset.z
 }
 

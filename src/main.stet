@@ -5,6 +5,7 @@
 import cli
 import io
 import system
+import ./btree
 import ./camera
 import ./journal { Journal }
 import ./notation { Mistake, Triple }
@@ -82,6 +83,9 @@ claim never uses files except [
   pager.recover,
   Pager.commit,
 ]
+
+// A record only gets into a tree through these, so no box goes around the rules for filing it.
+claim never uses btree.Tree.put except [store.Store.file, store.Store.index]
 
 // Only `run` opens a store, and it prints nothing, so no store is locked while output is waiting.
 claim never uses pager.open except [run]

@@ -70,6 +70,8 @@ fn wait_for_turn(folder: Path, access: Access) -> io.Lock {
 
 // Waits until there's no writer, and if this is a writer, no reader either.
 pub fn open(folder: Path, access: Access) -> Pager {
+  claim before recover(_, _, _) { access == :writing }
+
   lock = wait_for_turn(folder, access)
   file = open_page_file(folder, access)
 

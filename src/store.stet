@@ -9,6 +9,7 @@ import bytes { Bytes }
 import ./btree { Tree }
 import ./cubes { Cube, CubeNumber }
 import ./geometry { MapBounds, Point, point }
+import ./journal { Journal }
 import ./node { Key }
 import ./page { Damaged, Page, damaged_page }
 import ./pager { Access, Commit, Pager, peeks_agree }
@@ -39,6 +40,8 @@ pub fn create(folder: Path) {
 }
 
 pub fn open(folder: Path, access: Access) -> Store {
+  claim before pager.recover(_, _, _) { access == :writing }
+
   pages = pager.open(folder, access)
   summary = bytes.try_decode<Summary>(pages.peek(summary_page).body)
     else fail damaged_page(summary_page, "isn't a summary")
@@ -92,6 +95,11 @@ fn decode_cube(id: Id, number: Int) -> Cube {
 // Every box is written through here.
 fn Store.file(edit self, cube: Cube, object: Object) {
   proved require cube.is_on_grid() and cube.holds(object.bounds)
+  claim if succeeds { Tree.put returned _ }
+  claim before Tree.put(tree, _, key, value) {
+    tree == octree and key.0 == cube.number and is_record_of(key, value, object)
+  }
+
   claim if succeeds { @root is some(root) and root.spans(cube.number) }
 
   // The root never lets go of a cube, whose objects no query would find again.
@@ -110,11 +118,17 @@ fn Store.file(edit self, cube: Cube, object: Object) {
 }
 
 fn Store.index(edit self, id: Id, cube: Cube) {
+  claim before Tree.put(tree, _, _, _) { tree == index }
+
   index.put(edit @pages, index_key(id), node.number_value(cube.number))
 }
 
+fn Store.erase(edit self, tree: Tree, key: Key) {
+  if not tree.remove(edit @pages, key) { panic("the record was just located") }
+}
+
 pub fn Store.locate(edit self, id: Id) -> Filed {
-  claim if succeeds { result.cube.is_on_grid() }
+  claim if succeeds { result.cube.is_on_grid() and result.object.id == id }
 
   entry = index.get(edit @pages, index_key(id)) else fail Refusal.unknown(id)
   cube = decode_cube(id, node.number_at(entry, 0))
@@ -135,6 +149,10 @@ fn in_id_order(objects: [Object]) -> List<Object> {
 
 // Each tree gets its records in its own order, which leaves its pages fuller.
 pub fn Store.add(take self, objects: [Object]) -> Commit {
+  claim before Pager.commit(_) { not Pager.commit called }
+  claim if succeeds { Pager.commit returned _ }
+  claim if fails and not (fails pager.Unconfirmed) { Journal.save never called }
+
   var homes = List<Filed>()
   for object in in_id_order(objects) {
     if index.get(edit @pages, index_key(object.id)) is not none { fail Refusal.taken(object.id) }
@@ -158,10 +176,25 @@ fn selection(ids: [Id]) -> List<Id> {
 
 pub data Moves { objects: Int, refiled: Int, commit: Commit }
 
+spec fn was_shifted(id: Id, offset: Point) -> Bool {
+  any Store.move(_, filed, bounds) returned _ {
+    filed.object.id == id
+      and geometry.is_offset(filed.object.bounds.low, bounds.low, offset)
+      and geometry.is_offset(filed.object.bounds.high, bounds.high, offset)
+  }
+}
+
 pub fn Store.shift(take self, ids: [Id], offset: Point) -> Moves {
+  // Nothing is committed until the whole group has moved.
+  claim before Pager.commit(_) {
+    every id in ids { was_shifted(id, offset) }
+  }
+
   selected = selection(ids)
   var refiled = 0
-  for id in selected {
+  for done, id in selected {
+    invariant every moved in selected[..done] { was_shifted(moved, offset) }
+
     filed = @locate(id)
     bounds = geometry.shifted(filed.object.bounds, offset) else fail Refusal.off_map(id)
     if @move(filed, bounds) { refiled += 1 }
@@ -170,10 +203,23 @@ pub fn Store.shift(take self, ids: [Id], offset: Point) -> Moves {
   Moves { objects: selected.size, refiled, commit: (take @pages).commit() }
 }
 
+spec fn was_placed(object: Object) -> Bool {
+  any Store.move(_, filed, bounds) returned _ {
+    filed.object.id == object.id and bounds == object.bounds
+  }
+}
+
 // Gives each object a new box, as after a group is turned or scaled.
 pub fn Store.place(take self, objects: [Object]) -> Moves {
+  claim before Pager.commit(_) {
+    every object in objects { was_placed(object) }
+  }
+
   var refiled = 0
-  for object in in_id_order(objects) {
+  sorted = in_id_order(objects)
+  for done, object in sorted {
+    invariant every placed in sorted[..done] { was_placed(placed) }
+
     filed = @locate(object.id)
     if @move(filed, object.bounds) { refiled += 1 }
   }
@@ -188,11 +234,23 @@ fn Store.move(edit self, filed: Filed, bounds: MapBounds) -> Bool {
   claim if filed.cube.holds(bounds) { Tree.remove never called and Store.index never called }
   claim before Store.file(_, cube, _) { cube == filed.cube or not filed.cube.holds(bounds) }
 
+  // The new box is filed. If that's in another cube, the old box goes and the index is told.
+  claim if succeeds {
+    any Store.file(_, cube, object) returned _ {
+      object == Object { id: filed.object.id, bounds }
+        and (cube == filed.cube or Store.index(_, object.id, cube) returned _)
+    }
+  }
+
+  claim if succeeds and result {
+    Tree.remove(octree, _, octree_key(filed.cube, filed.object.id)) returned true
+  }
+
   id = filed.object.id
   home = cubes.home_after_move(filed.cube, bounds)
   is_refiled = home != filed.cube
   if is_refiled {
-    _ = octree.remove(edit @pages, octree_key(filed.cube, id))
+    @erase(octree, octree_key(filed.cube, id))
     @index(id, home)
   }
 
@@ -206,8 +264,8 @@ pub fn Store.remove(take self, ids: [Id]) -> Removal {
   selected = selection(ids)
   for id in selected {
     filed = @locate(id)
-    _ = octree.remove(edit @pages, octree_key(filed.cube, id))
-    _ = index.remove(edit @pages, index_key(id))
+    @erase(octree, octree_key(filed.cube, id))
+    @erase(index, index_key(id))
   }
 
   Removal { objects: selected.size, commit: (take @pages).commit() }
@@ -330,6 +388,10 @@ pub fn Store.all(self) -> List<Object> {
     if succeeds and peeks_agree(stored) and is_sound(stored, @root) {
       result.has(object) == is_stored(stored, object)
     }
+  }
+
+  claim if succeeds {
+    every at in 1..result.size { result[at - 1].id < result[at].id }
   }
 
   @find(Region { sides: [] })
