@@ -232,8 +232,15 @@ pub fn Pager.commit(take self) -> Commit {
   claim Journal.save.calls.size <= 1
   claim if succeeds and result.page_count > 0 { Journal.save returned _ }
 
-  // The journal holds every page that was changed, as it is now. The header is made afresh.
-  claim if succeeds and not (old @changed).is_empty() { Journal.save returned _ }
+  // The journal holds every page that was changed, as it is now.
+  claim if succeeds and (old @header != old @saved_header or not (old @changed).is_empty()) {
+    Journal.save returned _
+  }
+
+  claim before Journal.save(saved, _) {
+    old @header == old @saved_header or saved.pages.has((0, (old @header).page()))
+  }
+
   claim before Journal.save(saved, _) {
     every number in old @changed { number == 0 or has_page(saved.pages, number, old @cache) }
   }
