@@ -1,6 +1,15 @@
 # Notes
 
 ## Open questions about the spec
+- **Does "after a kill" cover killing the query that selects the group?** In `view … | move --stdin`,
+  a `view` that's killed as it prints leaves a shorter list, and `move` moves just that part. To refuse
+  it, listings would need an end marker, which `grep` and `head` would then have to keep.
+- **Should a line such as `1 2 3` on standard input be refused?** We select its first id and ignore
+  the rest, so that a listing is a selection. The alternative is to accept only a bare id or a line
+  as a query prints it.
+- **Should a journal be tied to the page file that it was made for?** One that's left in a folder is
+  applied to a backup that's copied over it, so README.md says to move the folder away first. To
+  notice it, the journal would have to record what each page held before.
 - **Should an older copy of a page count as damage under rule 6?** We trust the disk to keep a write
   that it has confirmed, so such a page can be read as scenery (see README.md). To notice it, each
   page's version would have to be kept in another page, and a nudge could no longer change just one.
@@ -14,7 +23,8 @@
 ## Rules that must always hold
 1. An object always lies wholly inside its cube's loose bounds.
 2. A move that keeps an object inside those bounds never re-files it, and changes just one page.
-3. A query lists exactly the objects that testing every box would.
+3. A query lists exactly the objects that testing every box would. A view's planes are worked out in
+   floats, and any doubt goes toward listing a box (README.md says by how much).
 4. After a kill or a power cut, a group has moved entirely or stayed put. If the command said that
    it moved, it has.
 5. No object is lost, doubled or changed, except as a command asked. A refused command changes
@@ -28,7 +38,7 @@
   one that isn't. One bad id or line refuses the whole group.
 - An id that's selected twice is moved or removed once. Two boxes for one id are refused.
 - An empty selection on standard input succeeds, and changes nothing.
-- Blank lines and lines that start with `#` are skipped.
+- Blank lines and lines that start with `#` are skipped. A comment may be in any encoding.
 - A length that's finer than a millimetre is refused, and never rounded.
 - `list` and `view` print in order of id. `ray` prints the nearest first, by distance to the
   millimetre and then by id. A half is rounded up. A ray has no end, and a box around its start is
@@ -37,7 +47,8 @@
   view is at most 179 degrees, its aspect at most 100, and its depth at most 100,000 km.
 - An object that shrinks keeps its cube, as rule 2 requires.
 - The root and the page file never shrink. Free pages are used again.
-- A change waits for every other command on its store, and a query waits only for a change.
+- A change waits for other changes, and for the queries that have begun. A query waits only for a
+  change, even one that's itself still waiting. Nobody waits for another command's input or output.
 - If a change reaches the journal but not the page file, as on a full disk, the command succeeds with
   a warning. Queries see the change, and the next change finishes it first.
 - An `init` that fails may leave an empty folder, and can be run again there.

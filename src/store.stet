@@ -149,6 +149,7 @@ fn in_id_order(objects: [Object]) -> List<Object> {
 
 // Each tree gets its records in its own order, which leaves its pages fuller.
 pub fn Store.add(take self, objects: [Object]) -> Commit {
+  // main's claims about commits rest on these.
   claim before Pager.commit(_) { not Pager.commit called }
   claim if succeeds { Pager.commit returned _ }
   claim if fails and not (fails pager.Unconfirmed) { Journal.save never called }
