@@ -59,6 +59,15 @@ test "ids on the command line and on standard input make one set" with scenarios
   })
 }
 
+test "all the ids on one line are selected" with scenarios {
+  with_village(() => {
+    expect output_of("move map --stdin --by 0,0,1", "1 2 3\n")
+      == "moved 3, re-filed 0, changed 1 page\n"
+    expect output_of("list map").lines()
+      == ["1 10,0,5 10.2,2.5,6", "2 40,0,-29 60,9,-17", "3 100,0,-5 400,12,7"]
+  })
+}
+
 test "show and check say how objects are filed" with scenarios {
   with_village(() => {
     expect output_of("show map 1").lines() == [
