@@ -213,6 +213,89 @@ fn with_road(scene: fn()) {
   })
 }
 
+type SignId = Int where 0 <= it < 12
+
+// The parts of a selection. No sign has the box that's listed here.
+type Line =
+  | ids(List<SignId>)
+  | listed(SignId, distance: u8?)
+  | comment(SignId)
+  | bad_ids(List<SignId>, Stray, List<SignId>)
+  | two_listed(SignId, SignId)
+  | ids_after_hit(SignId, distance: u8, SignId)
+
+table Stray | word: Str {
+  name      | "barn"
+  pair      | "2,3"
+  corner    | "1,2,3"
+  range     | "2-4"
+  length    | "2.5"
+  negative  | "-2"
+  remark    | "#2"
+  too_large | "18446744073709551616"
+}
+
+table Gap | spaces: Str {
+  space   | " "
+  tab     | "\t"
+  wide    | " \t  "
+}
+
+fn id_words(ids: [SignId]) -> Text { ids.map(id => "{id} ").join("") }
+
+fn Line.written(self) -> Text {
+  match self {
+    :ids(ids) => id_words(ids)
+    :listed(id, none) => "{id} 1,2,3 4,5,6"
+    :listed(id, some(distance)) => "{id} 1,2,3 4,5,6 {distance}"
+    :comment(id) => "# {id}"
+    :bad_ids(first, stray, rest) => "{id_words(first)}{stray.word} {id_words(rest)}"
+    :two_listed(first, second) => "{first} 1,2,3 4,5,6 {second} 1,2,3 4,5,6"
+    :ids_after_hit(first, distance, second) => "{first} 1,2,3 4,5,6 {distance} {second}"
+  }
+}
+
+// Returns none if the line has to be refused.
+fn Line.selected(self) -> List<SignId>? {
+  match self {
+    :ids(ids) => ids
+    :listed(id, _) => [id]
+    :comment(_) | :bad_ids([], :remark, _) => []
+    :bad_ids(..) | :two_listed(..) | :ids_after_hit(..) => none
+  }
+}
+
+type Lines = List<Line> where it.size <= 4
+
+test "a command acts on just the ids that were selected, or refuses and changes nothing" (
+  lines: Lines,
+  gap: Gap,
+  removes: Bool,
+) with scenarios {
+  scenarios.run(main, autostart: false, () => {
+    _ = output_of("init map")
+    _ = output_of("add map", signs(0, 12, 50))
+    before = saved_pages()
+    result = run_command(
+      if removes { "remove map --stdin" } else { "move map --stdin --by 0,0,1" },
+      input: lines.map(line => line.written().replace(" ", gap.spaces)).join("\n"),
+    )
+
+    if lines.find_where(line => line.selected() is none) is some(at) {
+      expect result.exit_code == 1 and result.stderr.starts_with("scenery: line {at + 1}: ")
+      expect result.stdout == "" and saved_pages() == before
+      return
+    }
+
+    expect result.exit_code == 0
+    selected = lines.filter_map(line => line.selected()).flat_map(ids => ids)
+    listing = output_of("list map")
+    for id, sign in signs(0, 12, 50).lines() {
+      expect listing.lines().has(sign) == not selected.has(id)
+    }
+  })
+}
+
 const state: List<Text> = ["list map", "check map"]
 
 test "whatever fails, a store is made entirely or not at all" with scenarios {
