@@ -4,9 +4,6 @@
 - **Does "after a kill" cover killing the query that selects the group?** In `view … | move --stdin`,
   a `view` that's killed as it prints leaves a shorter list, and `move` moves just that part. To refuse
   it, listings would need an end marker, which `grep` and `head` would then have to keep.
-- **Should a line such as `1 2 3` on standard input be refused?** We select its first id and ignore
-  the rest, so that a listing is a selection. The alternative is to accept only a bare id or a line
-  as a query prints it.
 - **Should a journal be tied to the page file that it was made for?** One that's left in a folder is
   applied to a backup that's copied over it, so README.md says to move the folder away first. To
   notice it, the journal would have to record what each page held before.
@@ -30,12 +27,15 @@
 5. No object is lost, doubled or changed, except as a command asked. A refused command changes
    nothing.
 6. A damaged page is reported, and never read as scenery.
+7. A command acts on every id that was selected, or refuses and changes nothing.
 
 ## Other rules
 - A box includes its faces, so one that only grazes a ray or a view is listed. It may be flat, or a
   single point.
 - An id is any unsigned 64-bit number. `add` refuses one that's in use, and the other commands refuse
   one that isn't. One bad id or line refuses the whole group.
+- A listed object in a selection needs a box that `add` would accept. A length after it is a ray's
+  distance, so it can't be negative. A line that's refused is reported by its number.
 - An id that's selected twice is moved or removed once. Two boxes for one id are refused.
 - An empty selection on standard input succeeds, and changes nothing.
 - Blank lines and lines that start with `#` are skipped. A comment may be in any encoding.

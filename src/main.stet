@@ -30,11 +30,11 @@ type Command =
 
 data Shift {
   by: Triple,   // the offset
-  stdin: Bool,  // also select the id that starts each line of standard input
+  stdin: Bool,  // also select the ids, or a query's objects, on standard input
 }
 
 data Selection {
-  stdin: Bool,  // also select the id that starts each line of standard input
+  stdin: Bool,  // also select the ids, or a query's objects, on standard input
 }
 
 data Aim {
@@ -109,21 +109,32 @@ type Outcome =
 data BadLine { number: Int, mistake: Mistake }
 data NoSelection {}
 
-fn read_lines<T: Owned>(parse: fn([u8]) -> T? fails Mistake) -> List<T> {
-  var items = List<T>(), number = 0
+fn for_each_line(handle: fn([u8]) fails Mistake) {
+  var number = 0
   io.each_stdin_line(line => {
     number += 1
-    parsed = parse(line) catch mistake { fail BadLine { number, mistake } }
-    if take parsed is some(item) { items.push(item) }
+    handle(line) catch mistake { fail BadLine { number, mistake } }
+  })
+}
+
+fn read_objects() -> List<Object> {
+  var objects = List<Object>()
+  for_each_line(line => {
+    if notation.read_object(line) is some(object) { objects.push(object) }
   })
 
-  items
+  objects
 }
 
 fn read_selection(ids: [Id], reads_stdin: Bool) -> List<Id> {
-  if reads_stdin { return read_lines(notation.read_id) + ids }
-  if ids.is_empty() { fail NoSelection {} }
-  copy ids
+  if ids.is_empty() and not reads_stdin { fail NoSelection {} }
+
+  var selected = copy ids
+  if reads_stdin {
+    for_each_line(line => selected.append(notation.read_ids(line)))
+  }
+
+  selected
 }
 
 fn gaze(from: Triple, toward: Triple) -> ray.Ray {
@@ -213,7 +224,7 @@ fn run(command: Command) -> Outcome {
       :created
     }
     :add(map) => {
-      objects = read_lines(notation.read_object)
+      objects = read_objects()
       commit = store.open(map.path(), :writing).add(objects)
       :changed("added {objects.size}", commit)
     }
@@ -222,7 +233,7 @@ fn run(command: Command) -> Outcome {
       moved(store.open(map.path(), :writing).shift(selected, shift.by.point))
     }
     :place(map) => {
-      objects = read_lines(notation.read_object)
+      objects = read_objects()
       moved(store.open(map.path(), :writing).place(objects))
     }
     :remove(map, ids, selection) => {

@@ -68,6 +68,27 @@ test "all the ids on one line are selected" with scenarios {
   })
 }
 
+test "lines of ids and saved listings select, and a bad line or id refuses them all"
+    with scenarios {
+  scenarios.run(main, autostart: false, () => {
+    _ = output_of("init map")
+    boxes = List.filled_by(6, at => "{at + 1} {5 * at},0,0 {5 * at + 1},1,1\n").join("")
+    expect output_of("add map", boxes) == "added 6, changed 3 pages\n"
+    expect output_of("move map --stdin --by 0,0,1", "1 2 3\n")
+      == "moved 3, re-filed 0, changed 1 page\n"
+    saved = "# saved before the move\n1 0,0,0 1,1,1 2\n\n4 15,0,0 16,1,1\n"
+    expect output_of("move map --stdin --by 0,2,0", saved)
+      == "moved 2, re-filed 0, changed 1 page\n"
+    expect run_command("remove map --stdin", input: "4\n1 2,3\n")
+      == failure(1, "line 2: expected only ids, or one object as list, view or ray prints it")
+    expect run_command("move map --stdin --by 1,0,0", input: "1 2 99\n")
+      == failure(1, "there's no object 99")
+    expect output_of("remove map --stdin", "5\t6  5") == "removed 2, changed 2 pages\n"
+    expect output_of("list map").lines()
+      == ["1 0,2,1 1,3,2", "2 5,0,1 6,1,2", "3 10,0,1 11,1,2", "4 15,2,0 16,3,1"]
+  })
+}
+
 test "show and check say how objects are filed" with scenarios {
   with_village(() => {
     expect output_of("show map 1").lines() == [

@@ -41,6 +41,7 @@ pub fn object_text(object: Object) -> Text { "{object.id} {bounds_text(object.bo
 pub table Mistake | message: Str {
   not_utf8        | "it isn't UTF-8"
   wrong_shape     | "expected an id and two corners, as in: 7 0,0,0 1.5,3,0.2"
+  bad_selection   | "expected only ids, or one object as list, view or ray prints it"
   bad_id          | "an id is a whole number from 0 to 18446744073709551615"
   bad_corner      | "a corner is X,Y,Z in metres, within 10,000 km and with up to three decimals"
   inside_out      | "the first corner has to be the lower one on every axis"
@@ -58,13 +59,32 @@ fn read_corner(word: Str) -> Point {
   corner
 }
 
-pub fn read_object(line: [u8]) -> Object? {
-  [id, low, high] = try words_of(line) else fail Mistake.wrong_shape
+fn object_from(id: Str, low: Str, high: Str) -> Object {
   Object {
     id: id.to_u64() else fail Mistake.bad_id,
     bounds: geometry.map_bounds(read_corner(low), read_corner(high)) else fail Mistake.inside_out,
   }
 }
 
-// The rest of the line is ignored, so that a query's output can be used as a selection.
-pub fn read_id(line: [u8]) -> Id? { (try words_of(line))[0].to_u64() else fail Mistake.bad_id }
+pub fn read_object(line: [u8]) -> Object? {
+  [id, low, high] = try words_of(line) else fail Mistake.wrong_shape
+  object_from(id, low, high)
+}
+
+fn is_distance(word: Str) -> Bool { Metres.read(word) is some(length) and length.units >= 0 }
+
+// Returns the id of an object that's written as a query prints it.
+fn listed_id(words: [Str]) -> Id {
+  match words {
+    [id, low, high] => object_from(id, low, high).id
+    [id, low, high, distance] if is_distance(distance) => object_from(id, low, high).id
+    else => fail Mistake.bad_selection
+  }
+}
+
+// Returns the ids that a line selects. It's either all ids, or a line of a query's output.
+pub fn read_ids(line: [u8]) -> List<Id> {
+  words = words_of(line) else return []
+  if line.has(',') { return [listed_id(words)] }
+  words.map(word => word.to_u64() else fail Mistake.bad_id)
+}

@@ -10,12 +10,18 @@ test metres {
 test "an object's line reads back, and selects it" (id: Id, a: Corner, b: Corner) {
   object = Object { id, bounds: box_between(a, b) }
   expect read_object(object_text(object)) == object
-  expect read_id(object_text(object)) == id
+  expect read_ids(object_text(object)) == [id]
+}
+
+test "a ray's line selects just its object, at any distance" (id: Id, a: Corner, distance: Size) {
+  line = "{object_text(Object { id, bounds: box_between(a, a) })} {metres(distance)}"
+  expect read_ids(line) == [id]
+  expect read_object(line) fails Mistake.wrong_shape
 }
 
 test "blank lines and comments are skipped" {
   line = each("", " \t", "# 1 0,0,0 1,1,1")
-  expect read_object(line) is none and read_id(line) is none
+  expect read_object(line) is none and read_ids(line).is_empty()
 }
 
 test "a comment in a Czech code page is skipped" {
@@ -24,7 +30,7 @@ test "a comment in a Czech code page is skipped" {
 
 test "so is a comment with any bytes at all" (comment: List<u8>) {
   line = concat([each("#", " \t#"), comment])
-  expect read_object(line) is none and read_id(line) is none
+  expect read_object(line) is none and read_ids(line).is_empty()
 }
 
 test "each mistake is named" {
@@ -34,7 +40,23 @@ test "each mistake is named" {
   corner = each("1,1", "1,1,1,1", "1,,1", "1,1,nan", "1,1,0.0001", "1,1,10000000.001")
   expect read_object("1 0,0,0 {corner}") fails Mistake.bad_corner
   expect read_object("1 0,2,0 1,1,1") fails Mistake.inside_out
-  expect read_id("barn") fails Mistake.bad_id
+  expect read_ids(each("barn", "1 barn", "1 2 # both")) fails Mistake.bad_id
+}
+
+test "a listed object needs a box that add would accept, and one distance at most" {
+  expect read_ids("barn 0,0,0 1,1,1") fails Mistake.bad_id
+  expect read_ids("1 0,2,0 1,1,1") fails Mistake.inside_out
+  for line in ["1 0,0,0 1,1", "1 0,0,0 1,1,10000000.001 2", "1 2 3,4,5"] {
+    expect read_ids(line) fails Mistake.bad_corner
+  }
+
+  for line in ["1,2,3", "1 2,3", "1 0,0,0", "1 2 0,0,0 1,1,1"] {
+    expect read_ids(line) fails Mistake.bad_selection
+  }
+
+  for ending in ["barn", "-2", "0.0001", "2 3", "2,2,2"] {
+    expect read_ids("1 0,0,0 1,1,1 {ending}") fails Mistake.bad_selection
+  }
 }
 
 test "an offset can cross the whole map, and no more" {
