@@ -472,6 +472,47 @@ test "a nudge whose write was lost leaves no trace, even for check" with scenari
   })
 }
 
+// Runs a change that stops after the two syncs that save its journal.
+fn leave_journal(arguments: Str, input: Str = "") {
+  scenarios.main_host().edit_disk(disk => disk.syncs_before_failure = 2)
+  expect run_command(arguments, input: input).stderr.contains("the change is safe in the journal")
+  scenarios.main_host().edit_disk(disk => disk.syncs_before_failure = none)
+}
+
+const foreign_journal =
+  "the journal doesn't belong to this page file, so move the journal away if a backup was restored"
+
+test "no command mixes a restored backup with the journal of later work" with scenarios {
+  scenarios.run(main, autostart: false, () => {
+    road = signs(1, 2000, 10)
+    _ = output_of("init map")
+    _ = output_of("add map", road)
+    backup = saved_pages()
+    _ = output_of("move map --stdin --by 0,0,1", road)
+    leave_journal("move map 1000 --by 0,1,0")
+    left = read_file_bytes("map/journal")
+    write_file("map/pages", backup)
+
+    for command in [
+      "list map",
+      "show map 1",
+      "view map --from 0,1,0 --toward 1,1,0",
+      "ray map --from 0,1,0 --toward 1,1,0",
+      "check map",
+      "add map",
+      "move map 1 --by 1,0,0",
+      "place map",
+      "remove map 1",
+    ] {
+      expect run_command(command) == failure(3, foreign_journal)
+      expect saved_pages() == backup and read_file_bytes("map/journal") == left
+    }
+
+    scenarios.remove_file("map/journal")
+    expect output_of("list map") == road and output_of("check map").starts_with("objects: 2000\n")
+  })
+}
+
 table Concurrent | arguments: Str                             | input: Str {
   nudge          | "move map 0 199 --by 1,0,0"                | ""
   carry          | "move map 0 100 --by 0,0,9000"             | ""
