@@ -211,6 +211,73 @@ test "whatever page strays into a journal, the change is read as it was saved or
   }
 }
 
+// There are few marks and pages, so that two histories often agree about a page.
+type Small = u8 where it < 3
+type Edit = mark(from_end: Small, Small) | grow(Small)
+type Edits = List<Edit> where it.size <= 3
+
+fn commit_edits(edits: [Edit]) -> Commit {
+  var pages = open("map", :writing)
+  for step in edits {
+    match step {
+      :mark(from_end, mark) => pages.put(pages.page_count() - 1 - from_end, marked(mark))
+      :grow(mark) => _ = pages.allocate(marked(mark))
+    }
+  }
+
+  pages.commit()
+}
+
+// Makes a change whose pages are written but not synced, so that its journal is left.
+fn leave_journal(edits: [Edit]) {
+  Disk.syncs_before_failure = 2
+  expect commit_edits(edits).delay is not none
+  Disk.syncs_before_failure = none
+}
+
+fn image_in(file: [u8], number: Int) -> [u8]? {
+  file.slice(number * page_size, (number + 1) * page_size)
+}
+
+// The backup and the store each have their own history, so either can be the longer.
+test "a journal is used only if each page that it would replace or cut off is its own" (
+  backed_up: Edits,
+  finished: Edits,
+  first: Edit,
+  rest: Edits,
+) {
+  create("map", [marked(0), marked(0), marked(0)])
+  start = io.read("map/pages")
+  _ = commit_edits(backed_up)
+  (backup, backup_marks) = (io.read("map/pages"), marks())
+
+  io.save("map/pages", start)
+  _ = commit_edits(finished)
+  before = io.read("map/pages")
+  leave_journal([first] + rest)
+  (after, left) = (io.read("map/pages"), io.read("map/journal"))
+  io.save("map/pages", backup)
+
+  is_own = every number in 0..max(backup.size, after.size) / page_size {
+    (found, new) = (image_in(backup, number), image_in(after, number))
+    is_written = new is some(image) and left.contains(image)
+    is_touched = is_written or image_in(before, number) is none
+    not is_touched or found == image_in(before, number) or found == new
+  }
+
+  for access in Access.all {
+    if is_own {
+      expect open("map", access) succeeds
+    } else {
+      expect open("map", access) fails _
+      expect io.read("map/pages") == backup and io.read("map/journal") == left
+    }
+  }
+
+  io.remove("map/journal")
+  expect is_own or marks() == backup_marks
+}
+
 // This is what a journal's header held before it had a checksum.
 data EarlierHeader { old_page_count: PageNumber, image_count: Size }
 EarlierHeader is Bytes
