@@ -4,9 +4,6 @@
 - **Does "after a kill" cover killing the query that selects the group?** In `view … | move --stdin`,
   a `view` that's killed as it prints leaves a shorter list, and `move` moves just that part. To refuse
   it, listings would need an end marker, which `grep` and `head` would then have to keep.
-- **Should a journal be tied to the page file that it was made for?** One that's left in a folder is
-  applied to a backup that's copied over it, so README.md says to move the folder away first. To
-  notice it, the journal would have to record what each page held before.
 - **Should an older copy of a page count as damage under rule 6?** We trust the disk to keep a write
   that it has confirmed, so such a page can be read as scenery (see README.md). To notice it, each
   page's version would have to be kept in another page, and a nudge could no longer change just one.
@@ -22,12 +19,15 @@
 2. A move that keeps an object inside those bounds never re-files it, and changes just one page.
 3. A query lists exactly the objects that testing every box would. A view's planes are worked out in
    floats, and any doubt goes toward listing a box (README.md says by how much).
-4. After a kill or a power cut, a group has moved entirely or stayed put. If the command said that
-   it moved, it has.
+4. After a kill or a power cut, a store that nobody has touched opens by itself, and its group has
+   moved entirely or stayed put. If the command said that it moved, it has.
 5. No object is lost, doubled or changed, except as a command asked. A refused command changes
    nothing.
 6. A damaged page is reported, and never read as scenery.
 7. A command acts on every id that was selected, or refuses and changes nothing.
+8. A journal that's found not to belong is never applied, or read as scenery. It doesn't belong if it
+   would replace an intact page that's neither as it was before that change nor as the change leaves
+   it. A store's own journal is never refused, however far or often it was interrupted.
 
 ## Other rules
 - A box includes its faces, so one that only grazes a ray or a view is listed. It may be flat, or a
@@ -51,4 +51,6 @@
   change, even one that's itself still waiting. Nobody waits for another command's input or output.
 - If a change reaches the journal but not the page file, as on a full disk, the command succeeds with
   a warning. Queries see the change, and the next change finishes it first.
+- A journal is also refused if it would cut off an intact page of a longer page file, or if a shorter
+  one lacks a page that it overwrites. Stores and pending journals from earlier builds still open.
 - An `init` that fails may leave an empty folder, and can be run again there.

@@ -6,33 +6,55 @@ import crc
 import io
 import ./page { Damaged, Page, PageNumber, page_size }
 
-// `old_page_count` is the size of the page file before the change.
-pub data Journal { old_page_count: PageNumber, pages: List<(PageNumber, Page)> }
+// `old_page_count` is the size of the page file before the change, and `replaced` has the
+// fingerprint of each page that the change overwrites. In a journal that an earlier version left,
+// that's empty.
+pub data Journal {
+  old_page_count: PageNumber,
+  pages: List<(PageNumber, Page)>,
+  replaced: Map<PageNumber, u64>,
+}
 
-// A journal that an earlier version left has no checksum.
-data JournalHeader { old_page_count: PageNumber, image_count: Size, checksum: u32? = none }
+// The journal was made for another page file, as when a backup has been copied over the store.
+pub data ForeignJournal {}
+
+// On disk, the images come between these two. A journal that an earlier version left has no
+// trailer, and may have no checksum.
+data JournalHeader {
+  old_page_count: PageNumber,
+  image_count: Size,
+  checksum: u32? = none,
+  trailer_size: Size = 0,
+}
+
+data JournalTrailer { replaced: Map<PageNumber, u64> }
+
 JournalHeader is Bytes { is_saved = true }
+JournalTrailer is Bytes { is_saved = true }
 
 // Each image is whole if its own checksum is right, but only this shows that they belong together.
-fn Journal.checksum(self) -> u32 {
+fn checksum_of(pages: [(PageNumber, Page)], trailer: [u8]) -> u32 {
   var checksum: u32 = 0
-  for (number, content) in @pages { checksum = crc.crc32c(checksum, content.image(number)) }
-  checksum
+  for (number, content) in pages { checksum = crc.crc32c(checksum, content.image(number)) }
+  crc.crc32c(checksum, trailer)
 }
 
 pub fn Journal.save(self, path: Path) {
   claim if succeeds { io.save_with returned _ }
   claim before io.save_with(_, durable, _) { durable }
 
+  trailer = bytes.encode(JournalTrailer { replaced: @replaced })
   header = JournalHeader {
     old_page_count: @old_page_count,
     image_count: @pages.size,
-    checksum: @checksum(),
+    checksum: checksum_of(@pages, trailer),
+    trailer_size: trailer.size,
   }
 
   io.save_with(path, add => {
     add(Page { kind: :journal_header, body: bytes.encode(header) }.image(0))
     for (number, content) in @pages { add(content.image(number)) }
+    add(trailer)
   })
 }
 
@@ -49,10 +71,15 @@ pub fn load(path: Path) -> Journal? {
   header = bytes.try_decode<JournalHeader>(first.body) else fail damage()
   var pages = List<(PageNumber, Page)>()
   for position in 1..=header.image_count { pages.push(read_image(file, position)) }
-  loaded = Journal { old_page_count: header.old_page_count, pages }
-  if header.checksum is some(checksum) and checksum != loaded.checksum() { fail damage() }
+  trailer = file.read_exact((1 + pages.size) * page_size, header.trailer_size) else fail damage()
+  if header.checksum is some(checksum) and checksum != checksum_of(pages, trailer) { fail damage() }
 
-  loaded
+  Journal { old_page_count: header.old_page_count, pages, replaced: decode_trailer(trailer) }
+}
+
+fn decode_trailer(trailer: [u8]) -> Map<PageNumber, u64> {
+  if trailer.is_empty() { return Map() }
+  (bytes.try_decode<JournalTrailer>(trailer) else fail damage()).replaced
 }
 
 fn read_image(file: io.File, position: Int) -> (PageNumber, Page) {
@@ -61,6 +88,43 @@ fn read_image(file: io.File, position: Int) -> (PageNumber, Page) {
 }
 
 fn damage() -> Damaged { Damaged { problem: "the journal is corrupt" } }
+
+// Whether `apply` would overwrite or cut off only what this change found there, or wrote itself.
+pub fn Journal.belongs_to(self, file: io.File) -> Bool {
+  for (number, content) in @pages {
+    if not @may_overwrite(number, content, file.read_exact(number * page_size, page_size)) {
+      return false
+    }
+  }
+
+  written = Set.of(@pages.map(((number, _)) => number))
+  for number in @old_page_count..file.size() / page_size {
+    if not written.has(number)
+        and file.read_exact(number * page_size, page_size) is some(image)
+        and intact_page(number, image) is not none {
+      return false
+    }
+  }
+
+  true
+}
+
+fn Journal.may_overwrite(self, number: PageNumber, content: Page, image: [u8]?) -> Bool {
+  // A crash can tear any page that's being written, but only one that's being added can be missing.
+  is_added = number >= @old_page_count
+  found = intact_page(number, image else return is_added) else return true
+  if found == content { return true }
+
+  match @replaced.get(number) {
+    some(fingerprint) => found.fingerprint() == fingerprint
+    none => not is_added  // An earlier version's journal has to be trusted.
+  }
+}
+
+fn intact_page(number: Int, image: [u8]) -> Page? {
+  (written_as, content) = try page.from_image(image)
+  if written_as == number { content } else { none }
+}
 
 // Makes the page file durably hold the change.
 pub fn Journal.apply(self, file: io.File) {

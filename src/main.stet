@@ -7,7 +7,7 @@ import io
 import system
 import ./btree
 import ./camera
-import ./journal { Journal }
+import ./journal { ForeignJournal, Journal }
 import ./notation { Mistake, Triple }
 import ./page { Damaged }
 import ./pager { Commit, Pager, Unconfirmed }
@@ -258,6 +258,9 @@ fn refusal_text(refusal: Refusal) -> Text {
   }
 }
 
+const foreign_journal_text =
+  "the journal doesn't belong to this page file, so move the journal away if a backup was restored"
+
 fn report(exit_code: u8, message: Str) -> u8 {
   io.report(exit_code, "scenery: {system.unquoted_line(message)}")
 }
@@ -270,6 +273,7 @@ fn main() -> u8 {
       BadLine(line) => report(1, "line {line.number}: {line.mistake.message}")
       NoSelection(_) => report(2, "name the objects by their ids, or pass --stdin")
       Damaged(damage) => report(3, "the store is damaged: {damage.problem}")
+      ForeignJournal(_) => report(3, foreign_journal_text)
       io.Error(cause) => report(3, "{cause}")
       Unconfirmed(save) =>
         report(4, "{save.cause}. Look whether the change was made before you repeat it")

@@ -537,7 +537,7 @@ test "two commands at once act as if one ran after the other" (
   )
 }
 
-// The journal of these signs takes 6 pages, and they add 2 to the page file.
+// The journal of these signs takes just over 6 pages, and they add 2 to the page file.
 fn add_with_room_for(page_count: Int) -> CommandResult {
   scenarios.main_host().edit_disk(disk => disk.free_bytes = page_count * page.page_size)
   run_command("add map", input: signs(10, 65, 0))

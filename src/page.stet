@@ -37,6 +37,9 @@ pub fn Page.image(self, number: PageNumber) -> List<u8> {
   image
 }
 
+// Tells one version of a page from another. Journals save this, so it can't change.
+pub fn Page.fingerprint(self) -> u64 { crc.crc64(crc.crc64(0, [u8(Int(@kind)), @height]), @body) }
+
 // Returns the page and the number that it was written as, or none if the image is damaged.
 pub fn from_image(image: [u8]) -> (PageNumber, Page)? {
   claim never panics

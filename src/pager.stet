@@ -2,7 +2,7 @@
 // at once, so dropping a Pager abandons them.
 import bytes { Bytes }
 import io
-import ./journal { Journal }
+import ./journal { ForeignJournal, Journal }
 import ./page { Page, PageNumber, damaged_page, page_size }
 
 // Page 0 holds this. Each free page holds a FreeLink to the next one.
@@ -78,6 +78,8 @@ pub fn open(folder: Path, access: Access) -> Pager {
   // A reader leaves an interrupted change for the next writer, and reads it from the journal.
   var cache = Map<PageNumber, Page>()
   if journal.load(journal_path(folder)) is some(interrupted) {
+    if not interrupted.belongs_to(file) { fail ForeignJournal {} }
+
     match access {
       :reading => cache = Map.of_pairs(interrupted.pages)
       :writing => recover(folder, file, interrupted)
@@ -225,10 +227,24 @@ fn Pager.take_changes(edit self) -> List<(PageNumber, Page)> {
   pages
 }
 
+// Returns the fingerprints of the saved pages that these would overwrite.
+fn Pager.replaced_by(self, pages: [(PageNumber, Page)]) -> Map<PageNumber, u64> {
+  claim never uses files except [files.read]
+
+  var replaced = Map<PageNumber, u64>()
+  for (number, _) in pages {
+    if number < @saved_header.page_count {
+      replaced[number] = read_page(@file, number).fingerprint()
+    }
+  }
+
+  replaced
+}
+
 // If this returns, the change is durable.
 pub fn Pager.commit(take self) -> Commit {
   claim before finish(_, _, change) { Journal.save(change, _) returned _ }
-  claim never uses files except [Journal.save, finish]
+  claim never uses files except [Pager.replaced_by, Journal.save, finish]
   claim Journal.save.calls.size <= 1
   claim if succeeds and result.page_count > 0 { Journal.save returned _ }
 
@@ -248,7 +264,9 @@ pub fn Pager.commit(take self) -> Commit {
   if @header != @saved_header { @put(0, @header.page()) }
   if @changed.is_empty() { return Commit { page_count: 0 } }
 
-  change = Journal { old_page_count: @saved_header.page_count, pages: @take_changes() }
+  pages = @take_changes()
+  replaced = @replaced_by(pages)
+  change = Journal { old_page_count: @saved_header.page_count, pages, replaced }
   change.save(journal_path(@folder)) catch cause { fail Unconfirmed { cause } }
 
   // The change has happened now. To report a failure would make the caller move its group twice.

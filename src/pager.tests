@@ -1,3 +1,4 @@
+import crc
 import system { FakeDisk }
 import tasks
 import ./page { Damaged }
@@ -27,6 +28,11 @@ fn interrupt_change() {
   Journal {
     old_page_count: 3,
     pages: pages.map(((number, content)) => (PageNumber(number), content)),
+    replaced: Map.of_pairs([
+      (0, FileHeader { page_count: 3 }.page().fingerprint()),
+      (1, marked(1).fingerprint()),
+      (2, marked(2).fingerprint()),
+    ]),
   }.save("map/journal")
 }
 
@@ -194,7 +200,7 @@ test "whatever page strays into a journal, the change is read as it was saved or
   create("map", [marked(1), marked(2)])
   var strays = io.read("map/pages").chunks(page_size).map(image => copy image)
   other_pages = List.filled_by(each(2, 4), number => (PageNumber(number), marked(other_mark)))
-  Journal { old_page_count: 3, pages: other_pages }.save("map/journal")
+  Journal { old_page_count: 3, pages: other_pages, replaced: Map() }.save("map/journal")
   strays.append(List.filled_by(other_pages.size + 1, journal_image))
   interrupt_change()
   strays.append(List.filled_by(5, journal_image))
@@ -269,7 +275,7 @@ test "a journal is used only if each page that it would replace or cut off is it
     if is_own {
       expect open("map", access) succeeds
     } else {
-      expect open("map", access) fails _
+      expect open("map", access) fails ForeignJournal {}
       expect io.read("map/pages") == backup and io.read("map/journal") == left
     }
   }
@@ -278,17 +284,38 @@ test "a journal is used only if each page that it would replace or cut off is it
   expect is_own or marks() == backup_marks
 }
 
-// This is what a journal's header held before it had a checksum.
-data EarlierHeader { old_page_count: PageNumber, image_count: Size }
+// This is what a journal's header held before it had a trailer. At first it had no checksum either.
+data EarlierHeader { old_page_count: PageNumber, image_count: Size, checksum: u32? }
+data FirstHeader { old_page_count: PageNumber, image_count: Size }
 EarlierHeader is Bytes
+FirstHeader is Bytes
 
 test "a journal that an earlier version left is still finished" {
   create("map", [marked(1), marked(2)])
   interrupt_change()
-  body = bytes.encode(EarlierHeader { old_page_count: 3, image_count: 4 })
-  overwrite_journal(0, Page { kind: :journal_header, body }.image(0))
+  images = copy io.read("map/journal")[page_size..5 * page_size]
+  checksum = crc.crc32c(0, images)
+  body = each(
+    bytes.encode(FirstHeader { old_page_count: 3, image_count: 4 }),
+    bytes.encode(EarlierHeader { old_page_count: 3, image_count: 4, checksum }),
+  )
+  io.save("map/journal", Page { kind: :journal_header, body }.image(0) + images)
+  expect marks() == [3, 4, 5]
   _ = open("map", :writing)
   expect marks() == [3, 4, 5] and not io.exists("map/journal")
+}
+
+test "a journal whose fingerprints are cut off or changed is corrupt, and not an earlier version's" {
+  create("map", [marked(1), marked(2)])
+  interrupt_change()
+  whole = io.read("map/journal")
+  expect whole.size > 5 * page_size
+  for at in 5 * page_size..whole.size {
+    for damaged in [copy whole[..at], whole[..at] + [whole[at] ^ 1] + whole[at + 1..]] {
+      io.save("map/journal", damaged)
+      expect marks() fails Damaged { problem: "the journal is corrupt" }
+    }
+  }
 }
 
 test "a journal has to start with its own header" {
