@@ -20,3 +20,8 @@ test "zeros and a torn image aren't pages" {
   expect from_image(List.filled(page_size, u8(0))) is none
   expect from_image(Page { kind: :free }.image(7)[..512]) is none
 }
+
+// This is the CRC-64/XZ of the bytes 4, 1, 7, 8, 9.
+test "a page's fingerprint is the one that saved journals have" {
+  expect Page { kind: :branch, height: 1, body: [7, 8, 9] }.fingerprint() == 0xddf9_7a86_b14a_978b
+}

@@ -284,6 +284,70 @@ test "a journal is used only if each page that it would replace or cut off is it
   expect is_own or marks() == backup_marks
 }
 
+test "a journal doesn't cut down a longer backup, or write past the end of a shorter one" {
+  create("map", [marked(0), marked(0), marked(0)])
+  shorter = io.read("map/pages")
+  _ = commit_edits([:grow(0)])
+  longer = io.read("map/pages")
+  (own, backup) = each((shorter, longer), (longer, shorter))
+  io.save("map/pages", own)
+  leave_journal([:mark(0, 1)])
+  io.save("map/pages", backup)
+  expect open("map", each(Access.all)) fails ForeignJournal {}
+}
+
+type Progress = unwritten | half_written | zeroed | misplaced | written
+type AddedBytes = Int where 0 <= it <= page_size
+
+test "a store's own journal is finished, however far each of its pages got" (
+  progress: [Progress; 4],
+  added_bytes: AddedBytes,
+) {
+  create("map", [Page { kind: :summary, body: List.filled(page.max_body_size, 1) }, marked(2)])
+  var pages = io.read("map/pages")
+  leave_journal([:mark(1, 0), :mark(0, 1), :grow(2)])
+  after = io.read("map/pages")
+
+  pages.grow_to(after.size, 0)
+  for number, got in progress {
+    at = number * page_size
+    landed = match got {
+      :unwritten => List<u8>()
+      :half_written => copy after[at..at + page_size / 2]
+      :zeroed => List.filled(page_size, u8(0))
+      :misplaced => marked(9).image(9)
+      :written => copy after[at..at + page_size]
+    }
+
+    pages[at..at + landed.size].copy_from(landed)
+  }
+
+  io.save("map/pages", pages[..3 * page_size + added_bytes])
+  expect marks() == [0, 1, 2]
+  _ = open("map", :writing)
+  expect io.read("map/pages") == after and not io.exists("map/journal")
+}
+
+type ChangeCount = Int where 0 <= it <= 10
+
+test "a store's own journal is finished, however often the power is cut while that's tried" (
+  cuts: List<(ChangeCount, u8)>,
+) {
+  create("map", [marked(1), marked(2)])
+  Disk.garbles_torn_writes = true
+  leave_journal([:mark(1, 0), :mark(0, 1), :grow(2)])
+  for (changes, seed) in cuts {
+    Disk.power_loss_after = changes
+    _ = open("map", :writing) catch io.Error(_) {}
+    Disk.restart(seed)
+    Disk.power_loss_after = -1
+    expect marks() == [0, 1, 2]
+  }
+
+  _ = open("map", :writing)
+  expect marks() == [0, 1, 2] and not io.exists("map/journal")
+}
+
 // This is what a journal's header held before it had a trailer. At first it had no checksum either.
 data EarlierHeader { old_page_count: PageNumber, image_count: Size, checksum: u32? }
 data FirstHeader { old_page_count: PageNumber, image_count: Size }
