@@ -89,8 +89,38 @@ fn read_image(file: io.File, position: Int) -> (PageNumber, Page) {
 
 fn damage() -> Damaged { Damaged { problem: "the journal is corrupt" } }
 
+spec fn is_intact_in(contents: [u8], number: Int, found: Page) -> Bool {
+  0 <= number < contents.size / page_size
+    and page.from_image(contents[number * page_size..(number + 1) * page_size]) is some(written)
+    and written.0 == number
+    and written.1 == found
+}
+
 // Whether `apply` would overwrite or cut off only what this change found there, or wrote itself.
 pub fn Journal.belongs_to(self, file: io.File) -> Bool {
+  claim never uses files except [files.read]
+
+  // No third version of a page is overwritten.
+  claim every contents: List<u8>, found: Page {
+    if succeeds and result and io.holds(file.name, contents) {
+      every entry in @pages {
+        if is_intact_in(contents, entry.0, found) and @replaced.get(entry.0) is some(fingerprint) {
+          found == entry.1 or found.fingerprint() == fingerprint
+        }
+      }
+    }
+  }
+
+  // No intact page is cut off for good.
+  claim every contents: List<u8>, number: PageNumber, found: Page {
+    if succeeds
+        and result
+        and io.holds(file.name, contents)
+        and is_intact_in(contents, number, found) {
+      number < @old_page_count or any entry in @pages { entry.0 == number }
+    }
+  }
+
   for (number, content) in @pages {
     if not @may_overwrite(number, content, file.read_exact(number * page_size, page_size)) {
       return false
@@ -99,6 +129,14 @@ pub fn Journal.belongs_to(self, file: io.File) -> Bool {
 
   written = Set.of(@pages.map(((number, _)) => number))
   for number in @old_page_count..file.size() / page_size {
+    invariant every contents: List<u8>, earlier: PageNumber, found: Page {
+      if io.holds(file.name, contents)
+          and @old_page_count <= earlier < number
+          and is_intact_in(contents, earlier, found) {
+        written.has(earlier)
+      }
+    }
+
     if not written.has(number)
         and file.read_exact(number * page_size, page_size) is some(image)
         and intact_page(number, image) is not none {

@@ -82,8 +82,22 @@ fn listed_id(words: [Str]) -> Id {
   }
 }
 
+spec fn is_listed(words: [Str]) -> Bool {
+  3 <= words.size <= 4 and read_point(words[1]) is not none and read_point(words[2]) is not none
+}
+
 // Returns the ids that a line selects. It's either all ids, or a line of a query's output.
 pub fn read_ids(line: [u8]) -> List<Id> {
+  // Unless the line is a listed object, each of its words is an id, and is selected.
+  claim if succeeds {
+    every words_of(_) returned found {
+      if found is some(words) {
+        (result.size == words.size or (result.size == 1 and is_listed(words)))
+          and every at in 0..result.size { words[at].to_u64() == result[at] }
+      }
+    }
+  }
+
   words = words_of(line) else return []
   if line.has(',') { return [listed_id(words)] }
   words.map(word => word.to_u64() else fail Mistake.bad_id)

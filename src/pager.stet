@@ -72,6 +72,14 @@ fn wait_for_turn(folder: Path, access: Access) -> io.Lock {
 pub fn open(folder: Path, access: Access) -> Pager {
   claim before recover(_, _, _) { access == :writing }
 
+  // A journal is applied or read only once it has been found to belong.
+  claim before Journal.apply(change, _) { Journal.belongs_to(change, _) returned true }
+  claim if succeeds {
+    after journal.load(_) returned left {
+      if left is some(change) { Journal.belongs_to(change, _) returned true }
+    }
+  }
+
   lock = wait_for_turn(folder, access)
   file = open_page_file(folder, access)
 
@@ -227,6 +235,12 @@ fn Pager.take_changes(edit self) -> List<(PageNumber, Page)> {
   pages
 }
 
+spec fn has_fingerprint(replaced: Map<PageNumber, u64>, number: PageNumber) -> Bool {
+  any read_page(_, at) returned found {
+    at == number and replaced.get(number) == found.fingerprint()
+  }
+}
+
 // Returns the fingerprints of the saved pages that these would overwrite.
 fn Pager.replaced_by(self, pages: [(PageNumber, Page)]) -> Map<PageNumber, u64> {
   claim never uses files except [files.read]
@@ -246,6 +260,7 @@ pub fn Pager.commit(take self) -> Commit {
   claim before finish(_, _, change) { Journal.save(change, _) returned _ }
   claim never uses files except [Pager.replaced_by, Journal.save, finish]
   claim Journal.save.calls.size <= 1
+  claim if fails and not (fails Unconfirmed) { Journal.save never called }
   claim if succeeds and result.page_count > 0 { Journal.save returned _ }
 
   // The journal holds every page that was changed, as it is now.
@@ -259,6 +274,13 @@ pub fn Pager.commit(take self) -> Commit {
 
   claim before Journal.save(saved, _) {
     every number in old @changed { number == 0 or has_page(saved.pages, number, old @cache) }
+  }
+
+  // It also says what each page that it overwrites was before.
+  claim before Journal.save(saved, _) {
+    every entry in saved.pages {
+      entry.0 >= saved.old_page_count or has_fingerprint(saved.replaced, entry.0)
+    }
   }
 
   if @header != @saved_header { @put(0, @header.page()) }

@@ -156,6 +156,10 @@ pub fn Store.add(take self, objects: [Object]) -> Commit {
 
   var homes = List<Filed>()
   for object in in_id_order(objects) {
+    invariant every home in homes {
+      home.cube.is_on_grid() and home.cube.holds(home.object.bounds)
+    }
+
     if index.get(edit @pages, index_key(object.id)) is not none { fail Refusal.taken(object.id) }
 
     cube = cubes.home_of(object.bounds)
