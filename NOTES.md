@@ -1,18 +1,7 @@
 # Notes
 
 ## Open questions about the spec
-- **Does "after a kill" cover killing the query that selects the group?** In `view … | move --stdin`,
-  a `view` that's killed as it prints leaves a shorter list, and `move` moves just that part. To refuse
-  it, listings would need an end marker, which `grep` and `head` would then have to keep.
-- **Should an older copy of a page count as damage under rule 6?** We trust the disk to keep a write
-  that it has confirmed, so such a page can be read as scenery (see README.md). To notice it, each
-  page's version would have to be kept in another page, and a nudge could no longer change just one.
-- **Does "inside a camera's view" mean wholly inside?** We list every object whose box has any point
-  in the view, since an editor has to draw a bridge that's only partly on screen.
-- **What's stored with a box?** The spec names only the box. We store it under a number that the
-  editor chooses, and leave models and other properties to the editor.
-- **How large is "enormous", and how fine is a nudge?** We take 10,000 km from the origin along each
-  axis, in whole millimetres, so that the geometry is exact.
+None.
 
 ## Rules that must always hold
 1. An object always lies wholly inside its cube's loose bounds.
@@ -23,13 +12,19 @@
    moved entirely or stayed put. If the command said that it moved, it has.
 5. No object is lost, doubled or changed, except as a command asked. A refused command changes
    nothing.
-6. A damaged page is reported, and never read as scenery.
+6. A damaged page is reported, and never read as scenery. An older copy of a page in its right place
+   isn't damage, apart from rule 8, so it can be read as scenery (README.md gives that limit).
 7. A command acts on every id that was selected, or refuses and changes nothing.
 8. A journal that's found not to belong is never applied, or read as scenery. It doesn't belong if it
    would replace an intact page that's neither as it was before that change nor as the change leaves
    it. A store's own journal is never refused, however far or often it was interrupted.
 
 ## Other rules
+- An object is an id and a box. Models and other properties are left to the editor.
+- The map reaches 10,000 km from the origin along each axis, in whole millimetres.
+- A view lists a box that's only partly in it.
+- The group is what arrives on standard input. Rule 4 doesn't cover a query that's killed while it
+  prints, and README.md warns of that.
 - A box includes its faces, so one that only grazes a ray or a view is listed. It may be flat, or a
   single point.
 - An id is any unsigned 64-bit number. `add` refuses one that's in use, and the other commands refuse
@@ -52,5 +47,7 @@
 - If a change reaches the journal but not the page file, as on a full disk, the command succeeds with
   a warning. Queries see the change, and the next change finishes it first.
 - A journal is also refused if it would cut off an intact page of a longer page file, or if a shorter
-  one lacks a page that it overwrites. Stores and pending journals from earlier builds still open.
+  one lacks a page that it overwrites.
+- Stores and pending journals from earlier builds still open. Such a journal doesn't say what its
+  pages were before, so rule 8 can't find it out by those (README.md gives that limit).
 - An `init` that fails may leave an empty folder, and can be run again there.
