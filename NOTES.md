@@ -1,11 +1,14 @@
 # Notes
 
 ## Open questions about the spec
-None.
+- Should `check` compare the steps with the objects? The ticket asks that only of undo and redo. Here
+  it does, so that it never passes a history that they would refuse. It therefore exits with 3, until
+  `forget`, if only `pages` was restored from a backup, or an earlier build changed a step's object.
 
 ## Rules that must always hold
 1. An object always lies wholly inside its cube's loose bounds.
-2. A move that keeps an object inside those bounds never re-files it, and changes just one page.
+2. A move that keeps an object inside those bounds never re-files it, and changes just one page. The
+   same goes for an undo or a redo, by the object's final box. History isn't counted among the pages.
 3. A query lists exactly the objects that testing every box would. A view's planes are worked out in
    floats, and any doubt goes toward listing a box (README.md says by how much).
 4. After a kill or a power cut, a store that nobody has touched opens by itself, and its group has
@@ -18,6 +21,12 @@ None.
 8. A journal that's found not to belong is never applied, or read as scenery. It doesn't belong if it
    would replace an intact page that's neither as it was before that change nor as the change leaves
    it. A store's own journal is never refused, however far or often it was interrupted.
+9. After undoing a step, every object is exactly as it was before that step. After redoing it, every
+   object is exactly as that step left it.
+10. After a kill, a power cut or a full disk, the objects and the history have changed together or
+    not at all. An undo or a redo is one change, however many steps it covers.
+11. Damaged history is never applied, and doesn't stop `list`, `show`, `view` or `ray`. Steps count as
+    damaged if one of their objects isn't as they expect.
 
 ## Other rules
 - An object is an id and a box. Models and other properties are left to the editor.
@@ -50,4 +59,13 @@ None.
   one lacks a page that it overwrites.
 - Stores and pending journals from earlier builds still open. Such a journal doesn't say what its
   pages were before, so rule 8 can't find it out by those (README.md gives that limit).
-- An `init` that fails may leave an empty folder, and can be run again there.
+- An `init` that fails may leave a folder with no store, and can be run again there. It drops any
+  history that's left in a folder with no page file.
+- Each `add`, `move`, `place` or `remove` that alters an object is a step, and counts just the objects
+  that it altered. One that alters nothing leaves the history alone, and works even if that's damaged.
+- Steps are numbered from 1, and only `forget` lets a number be used again. A new step drops the
+  undone ones, and then the oldest if there are over 100.
+- A store from an earlier build has an empty history.
+- The N of `--through` is any run of digits, so 0 or a huge number exits with 1, and -1 with 2.
+- `history` and a new step need only the list of steps. An undo or a redo also needs the steps that it
+  covers. A missing file is damage too.
