@@ -1,0 +1,61 @@
+// What a step did to each object, and the records that this is saved as.
+import bytes { Bytes }
+import ./geometry { Coordinate, MapBounds, point }
+import ./store { Id }
+
+// A box is none while there's no such object.
+pub data Alteration { id: Id, before: MapBounds?, after: MapBounds? }
+
+// A box's low corner and then its size, which takes fewer bytes than its high corner would. In an
+// array, each number would take as many bytes as the largest.
+type PackedBox = (Coordinate, Coordinate, Coordinate, Coordinate, Coordinate, Coordinate)
+
+data Record { id: u64, before: PackedBox?, after: PackedBox? }
+Record is Bytes { is_saved = true }
+
+fn pack(bounds: MapBounds) -> PackedBox {
+  size = bounds.high.minus(bounds.low)
+  (bounds.low.x, bounds.low.y, bounds.low.z, size.x, size.y, size.z)
+}
+
+fn unpack(packed: PackedBox) -> MapBounds? {
+  (x, y, z, width, height, depth) = packed
+  high =
+    point(try Coordinate.of(x + width), try Coordinate.of(y + height), try Coordinate.of(z + depth))
+  geometry.map_bounds(point(x, y, z), high)
+}
+
+fn Alteration.record(self) -> Record {
+  Record { id: @id, before: @before.map(pack), after: @after.map(pack) }
+}
+
+fn Record.alteration(self) -> Alteration? {
+  Alteration {
+    id: @id,
+    before: if @before is some(packed) { try unpack(packed) } else { none },
+    after: if @after is some(packed) { try unpack(packed) } else { none },
+  }
+}
+
+// The step that a command is making. It's kept as records, which take far less memory.
+pub type Draft { pub readonly count: Size, pub readonly records: List<u8> }
+
+pub fn Draft.new() -> Draft { Draft { count: 0, records: [] } }
+
+// An object that ends as it began isn't part of the step.
+pub fn Draft.note(edit self, alteration: Alteration) {
+  if alteration.before == alteration.after { return }
+
+  bytes.encode_to(alteration.record(), edit @records)
+  @count += 1
+}
+
+pub fn decode(records: [u8]) -> List<Alteration>? {
+  var alterations = List<Alteration>(), at = 0
+  while at < records.size {
+    record = try bytes.try_decode_at<Record>(records, edit at)
+    alterations.push(try record.alteration())
+  }
+
+  alterations
+}
