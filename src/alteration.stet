@@ -50,6 +50,8 @@ pub fn Draft.note(edit self, alteration: Alteration) {
   @count += 1
 }
 
+pub fn Draft.into_records(take self) -> List<u8> { take @records }
+
 pub fn decode(records: [u8]) -> List<Alteration>? {
   var alterations = List<Alteration>(), at = 0
   while at < records.size {

@@ -10,7 +10,7 @@ pub const max_body_size = page_size - heading_size
 pub type PageNumber = Int where 0 <= it < 1 << 48
 
 // A kind is saved as its position here, so add new ones at the end.
-pub type Kind = file_header | journal_header | free | summary | branch | objects | ids
+pub type Kind = file_header | journal_header | free | summary | branch | objects | ids | history
 
 // The height is how far a branch is above the leaves of its tree. In memory, a body can outgrow
 // `max_body_size` until its tree splits it.

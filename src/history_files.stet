@@ -1,0 +1,82 @@
+// The history's files. An index lists the steps, and each step's records have a file of their own,
+// so a command reads and writes only the steps that it's about.
+import bytes
+import crc
+import io
+import ./alteration { Alteration, Draft }
+import ./history { Action, History, Step }
+import ./page { Page }
+
+// Unlike other damage, this can be put right by dropping the history.
+pub data DamagedHistory { problem: Text }
+
+// What one change does to the history. If it adds a step, that's the last, and these are its
+// records. Otherwise there are none.
+pub data Revision { history: History, records: List<u8> = [] }
+
+fn index_path(folder: Path) -> Path { "{folder}/history.index" }
+fn step_path(folder: Path, number: Int) -> Path { "{folder}/history.{number}.step" }
+
+// Returns the number of each step that has a file, whether or not it's kept.
+fn steps_on_disk(folder: Path) -> List<Int> {
+  io.list_names(folder).filter_map(name => {
+    (try (try name.strip_prefix("history.")).strip_suffix(".step")).parse_digits(10)
+  })
+}
+
+fn checksum_of(records: [u8]) -> u64 { crc.crc64(0, records) }
+
+pub fn Revision.adding(history: History, action: Action, take draft: Draft) -> Revision {
+  Revision {
+    history: history.with_step(action, draft.count, checksum_of(draft.records)),
+    records: draft.into_records(),
+  }
+}
+
+// Makes the files durably hold the revision. This can be interrupted and repeated.
+pub fn Revision.apply(self, folder: Path) {
+  // These go first, to make room on a full disk. Saving the index then syncs the folder.
+  for number in steps_on_disk(folder) {
+    if not @history.steps.any(step => step.number == number) {
+      io.remove(step_path(folder, number), durable: false)
+    }
+  }
+
+  if not @records.is_empty() and @history.steps.last() is some(added) {
+    io.save(step_path(folder, added.number), @records)
+  }
+
+  io.save(index_path(folder), Page { kind: :history, body: bytes.encode(@history) }.image(0))
+}
+
+pub fn read_index(folder: Path) -> History {
+  image = io.read(index_path(folder)) catch io.Error { reason: :missing, .. } {
+    // A store from an earlier version has none of these files.
+    if steps_on_disk(folder).is_empty() { return History {} }
+    fail DamagedHistory { problem: "the list of steps is missing" }
+  }
+
+  decode_index(image) else fail DamagedHistory { problem: "the list of steps is corrupt" }
+}
+
+fn decode_index(image: [u8]) -> History? {
+  (_, content) = try page.from_image(image)
+  if content.kind == :history { bytes.try_decode<History>(content.body) } else { none }
+}
+
+pub fn read_step(folder: Path, step: Step) -> List<Alteration> {
+  records = io.read(step_path(folder, step.number)) catch io.Error { reason: :missing, .. } {
+    fail damaged_step(step, "is missing")
+  }
+
+  decode_step(step, records)
+}
+
+pub fn decode_step(step: Step, records: [u8]) -> List<Alteration> {
+  if checksum_of(records) != step.checksum { fail damaged_step(step, "is corrupt") }
+  alteration.decode(records) else fail damaged_step(step, "is corrupt")
+}
+
+fn damaged_step(step: Step, problem: Str) -> DamagedHistory {
+  DamagedHistory { problem: "step {step.number} {problem}" }
+}
