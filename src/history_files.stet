@@ -33,6 +33,10 @@ pub fn Revision.adding(history: History, action: Action, take draft: Draft) -> R
   }
 }
 
+pub fn Revision.added_step(self) -> Step? {
+  if @records.is_empty() { none } else { @history.steps.last() }
+}
+
 // Makes the files durably hold the revision. This can be interrupted and repeated.
 pub fn Revision.apply(self, folder: Path) {
   // These go first, to make room on a full disk. Saving the index then syncs the folder.
@@ -42,9 +46,7 @@ pub fn Revision.apply(self, folder: Path) {
     }
   }
 
-  if not @records.is_empty() and @history.steps.last() is some(added) {
-    io.save(step_path(folder, added.number), @records)
-  }
+  if @added_step() is some(added) { io.save(step_path(folder, added.number), @records) }
 
   io.save(index_path(folder), Page { kind: :history, body: bytes.encode(@history) }.image(0))
 }

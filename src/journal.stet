@@ -1,60 +1,70 @@
-// The journal holds the new image of every page that one change touches. It's saved atomically,
-// and the change has happened from the moment that it exists. Copying its pages to their places
-// can then be interrupted and repeated any number of times.
+// The journal holds the new image of every page that one change touches, and what it does to the
+// history. It's saved atomically, and the change has happened from the moment that it exists.
+// Copying its contents to their places can then be interrupted and repeated any number of times.
 import bytes { Bytes }
 import crc
 import io
+import ./history { History }
+import ./history_files { Revision }
 import ./page { Damaged, Page, PageNumber, page_size }
 
 // `old_page_count` is the size of the page file before the change, and `replaced` has the
 // fingerprint of each page that the change overwrites. In a journal that an earlier version left,
-// that's empty.
+// that's empty. There's no revision if the change leaves the history alone.
 pub data Journal {
   old_page_count: PageNumber,
   pages: List<(PageNumber, Page)>,
   replaced: Map<PageNumber, u64>,
+  revision: Revision? = none,
 }
 
 // The journal was made for another page file, as when a backup has been copied over the store.
 pub data ForeignJournal {}
 
-// On disk, the images come between these two. A journal that an earlier version left has no
-// trailer, and may have no checksum.
+// On disk, the images come between these two, and a new step's records come last. A journal that an
+// earlier version left may have no trailer, and no checksum.
 data JournalHeader {
   old_page_count: PageNumber,
   image_count: Size,
   checksum: u32? = none,
   trailer_size: Size = 0,
+  records_size: Size = 0,
 }
 
-data JournalTrailer { replaced: Map<PageNumber, u64> }
+data JournalTrailer { replaced: Map<PageNumber, u64>, history: History? = none }
 
 JournalHeader is Bytes { is_saved = true }
 JournalTrailer is Bytes { is_saved = true }
 
 // Each image is whole if its own checksum is right, but only this shows that they belong together.
-fn checksum_of(pages: [(PageNumber, Page)], trailer: [u8]) -> u32 {
+fn checksum_of(pages: [(PageNumber, Page)], trailer: [u8], records: [u8]) -> u32 {
   var checksum: u32 = 0
   for (number, content) in pages { checksum = crc.crc32c(checksum, content.image(number)) }
-  crc.crc32c(checksum, trailer)
+  crc.crc32c(crc.crc32c(checksum, trailer), records)
+}
+
+fn Journal.records(self) -> [u8] {
+  if @revision is some(revision) { revision.records } else { [] }
 }
 
 pub fn Journal.save(self, path: Path) {
   claim if succeeds { io.save_with returned _ }
   claim before io.save_with(_, durable, _) { durable }
 
-  trailer = bytes.encode(JournalTrailer { replaced: @replaced })
+  trailer = bytes.encode(JournalTrailer { replaced: @replaced, history: @revision?.history })
   header = JournalHeader {
     old_page_count: @old_page_count,
     image_count: @pages.size,
-    checksum: checksum_of(@pages, trailer),
+    checksum: checksum_of(@pages, trailer, @records()),
     trailer_size: trailer.size,
+    records_size: @records().size,
   }
 
   io.save_with(path, add => {
     add(Page { kind: :journal_header, body: bytes.encode(header) }.image(0))
     for (number, content) in @pages { add(content.image(number)) }
     add(trailer)
+    add(@records())
   })
 }
 
@@ -71,15 +81,21 @@ pub fn load(path: Path) -> Journal? {
   header = bytes.try_decode<JournalHeader>(first.body) else fail damage()
   var pages = List<(PageNumber, Page)>()
   for position in 1..=header.image_count { pages.push(read_image(file, position)) }
-  trailer = file.read_exact((1 + pages.size) * page_size, header.trailer_size) else fail damage()
-  if header.checksum is some(checksum) and checksum != checksum_of(pages, trailer) { fail damage() }
+  trailer_start = (1 + pages.size) * page_size
+  trailer = file.read_exact(trailer_start, header.trailer_size) else fail damage()
+  records = file.read_exact(trailer_start + trailer.size, header.records_size) else fail damage()
+  if header.checksum is some(checksum) and checksum != checksum_of(pages, trailer, records) {
+    fail damage()
+  }
 
-  Journal { old_page_count: header.old_page_count, pages, replaced: decode_trailer(trailer) }
+  JournalTrailer { replaced, history } = decode_trailer(trailer)
+  revision = if history is some(kept) { some(Revision { history: kept, records }) } else { none }
+  Journal { old_page_count: header.old_page_count, pages, replaced, revision }
 }
 
-fn decode_trailer(trailer: [u8]) -> Map<PageNumber, u64> {
-  if trailer.is_empty() { return Map() }
-  (bytes.try_decode<JournalTrailer>(trailer) else fail damage()).replaced
+fn decode_trailer(trailer: [u8]) -> JournalTrailer {
+  if trailer.is_empty() { return JournalTrailer { replaced: Map() } }
+  bytes.try_decode<JournalTrailer>(trailer) else fail damage()
 }
 
 fn read_image(file: io.File, position: Int) -> (PageNumber, Page) {

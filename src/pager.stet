@@ -1,7 +1,10 @@
-// A store's folder, seen as numbered pages. Changes stay in memory until `commit` makes all of them
-// at once, so dropping a Pager abandons them.
+// A store's folder, seen as numbered pages and a history. Changes stay in memory until `commit`
+// makes all of them at once, so dropping a Pager abandons them.
 import bytes { Bytes }
 import io
+import ./alteration { Alteration }
+import ./history { History, Step }
+import ./history_files { Revision }
 import ./journal { ForeignJournal, Journal }
 import ./page { Page, PageNumber, damaged_page, page_size }
 
@@ -22,6 +25,7 @@ pub type Pager {
   header: FileHeader,
   cache: Map<PageNumber, Page>,
   changed: Set<PageNumber> = Set(),
+  unfinished: Revision?,  // from a journal that a reader has left for the next writer
 }
 
 // `delay` says why the change is still only in the journal. It's safe there, and readers see it.
@@ -47,6 +51,11 @@ pub fn create(folder: Path, pages: [Page]) {
 
   // Another store's journal would be applied to the new one.
   if io.exists(journal_path(folder)) { fail io.error(journal_path(folder), :exists) }
+  if io.exists(pages_path(folder)) { fail io.error(pages_path(folder), :exists) }
+
+  // This drops another store's history. It also gives any backup an index, which hides later steps
+  // when it's copied over the store.
+  Revision { history: History {} }.apply(folder)
 
   var images = FileHeader { page_count: pages.size + 1 }.page().image(0)
   for index, content in pages { images.append(content.image(index + 1)) }
@@ -84,12 +93,15 @@ pub fn open(folder: Path, access: Access) -> Pager {
   file = open_page_file(folder, access)
 
   // A reader leaves an interrupted change for the next writer, and reads it from the journal.
-  var cache = Map<PageNumber, Page>()
+  var cache = Map<PageNumber, Page>(), unfinished: Revision? = none
   if journal.load(journal_path(folder)) is some(interrupted) {
     if not interrupted.belongs_to(file) { fail ForeignJournal {} }
 
     match access {
-      :reading => cache = Map.of_pairs(interrupted.pages)
+      :reading => {
+        cache = Map.of_pairs(interrupted.pages)
+        unfinished = interrupted.revision
+      }
       :writing => recover(folder, file, interrupted)
     }
   }
@@ -99,7 +111,7 @@ pub fn open(folder: Path, access: Access) -> Pager {
 
   if access == :writing { header.check_size(file) }
 
-  Pager { folder, lock, file, saved_header: header, header, cache }
+  Pager { folder, lock, file, saved_header: header, header, cache, unfinished }
 }
 
 fn recover(folder: Path, file: io.File, interrupted: Journal) {
@@ -114,6 +126,7 @@ fn finish(folder: Path, file: io.File, change: Journal) {
   claim before io.remove(_, _) { Journal.apply(change, _) returned _ }
 
   change.apply(file)
+  if change.revision is some(revision) { revision.apply(folder) }
 
   // If a power cut brings the journal back, it's just applied again.
   io.remove(journal_path(folder), durable: false)
@@ -129,6 +142,19 @@ fn read_page(file: io.File, number: PageNumber) -> Page {
 }
 
 pub fn Pager.page_count(self) -> PageNumber { @header.page_count }
+
+// The history is read only when it's asked for, so damage to it stops nothing else.
+pub fn Pager.history(self) -> History {
+  @unfinished?.history else history_files.read_index(@folder)
+}
+
+pub fn Pager.alterations(self, step: Step) -> List<Alteration> {
+  if @unfinished is some(revision) and revision.added_step() == step {
+    return history_files.decode_step(step, revision.records)
+  }
+
+  history_files.read_step(@folder, step)
+}
 
 // Returns a copy of a page without caching it, so that a scan of any size needs little memory.
 pub fn Pager.peek(self, number: PageNumber) -> Page {
@@ -255,8 +281,8 @@ fn Pager.replaced_by(self, pages: [(PageNumber, Page)]) -> Map<PageNumber, u64> 
   replaced
 }
 
-// If this returns, the change is durable.
-pub fn Pager.commit(take self) -> Commit {
+// Changes the pages and the history together. If this returns, the change is durable.
+pub fn Pager.commit(take self, take revision: Revision? = none) -> Commit {
   claim before finish(_, _, change) { Journal.save(change, _) returned _ }
   claim never uses files except [Pager.replaced_by, Journal.save, finish]
   claim Journal.save.calls.size <= 1
@@ -284,11 +310,11 @@ pub fn Pager.commit(take self) -> Commit {
   }
 
   if @header != @saved_header { @put(0, @header.page()) }
-  if @changed.is_empty() { return Commit { page_count: 0 } }
+  if @changed.is_empty() and revision is none { return Commit { page_count: 0 } }
 
   pages = @take_changes()
   replaced = @replaced_by(pages)
-  change = Journal { old_page_count: @saved_header.page_count, pages, replaced }
+  change = Journal { old_page_count: @saved_header.page_count, pages, replaced, revision }
   change.save(journal_path(@folder)) catch cause { fail Unconfirmed { cause } }
 
   // The change has happened now. To report a failure would make the caller move its group twice.

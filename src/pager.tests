@@ -1,7 +1,9 @@
 import crc
 import system { FakeDisk }
 import tasks
+import ./alteration { Draft }
 import ./page { Damaged }
+import ./samples { block }
 
 with Fs, Disk, FileInfo, FileControl = FakeDisk.new()
 
@@ -411,4 +413,70 @@ test "a new store doesn't replace an old one, or inherit its journal" {
   interrupt_change()
   io.remove("map/pages")
   expect create("map", []) fails io.Error { reason: :exists, .. }
+}
+
+// Marks page 1, and records a step whose object has that mark as its id.
+fn mark_and_record(mark: u8) -> Commit {
+  var pages = open("map", :writing), draft = Draft()
+  pages.put(1, marked(mark))
+  draft.note(Alteration { id: mark, before: none, after: block(0, 0, 0, 1) })
+  revision = Revision.adding(pages.history(), :add, draft)
+  pages.commit(revision)
+}
+
+fn recorded_marks() -> List<u64> {
+  pages = open("map", :reading)
+  pages.history().steps.map(step => pages.alterations(step)[0].id)
+}
+
+fn leave_recorded_journal(mark: u8) {
+  Disk.syncs_before_failure = 2
+  expect mark_and_record(mark).delay is not none
+  Disk.syncs_before_failure = none
+}
+
+test "a power cut leaves the pages and the history both changed, or neither" {
+  create("map", [marked(0)])
+  _ = mark_and_record(1)
+  Disk.power_loss_after = each(0..24)
+  var is_confirmed = true
+  _ = mark_and_record(2) catch _ { is_confirmed = false }
+  Disk.restart(each(0..10))
+  Disk.power_loss_after = -1
+
+  seen = (marks(), recorded_marks())
+  expect seen == ([2], [1, 2]) or (seen == ([1], [1]) and not is_confirmed)
+  _ = open("map", :writing)
+  expect (marks(), recorded_marks()) == seen
+}
+
+test "a reader sees a step that's only in the journal, and a writer saves it" {
+  create("map", [marked(0)])
+  _ = mark_and_record(1)
+  leave_recorded_journal(2)
+  expect recorded_marks() == [1, 2] and not io.exists("map/history.2.step")
+  _ = open("map", :writing)
+  expect recorded_marks() == [1, 2] and not io.exists("map/journal")
+}
+
+test "a journal whose step is cut off or changed is corrupt" {
+  create("map", [marked(0)])
+  leave_recorded_journal(1)
+  whole = io.read("map/journal")
+  for at in 2 * page_size..whole.size {
+    for damaged in [copy whole[..at], whole[..at] + [whole[at] ^ 1] + whole[at + 1..]] {
+      io.save("map/journal", damaged)
+      expect open("map", :writing) fails Damaged { problem: "the journal is corrupt" }
+    }
+  }
+}
+
+test "a new store doesn't drop an old one's history, or inherit it" {
+  create("map", [marked(0)])
+  _ = mark_and_record(1)
+  expect create("map", []) fails io.Error { reason: :exists, .. }
+  expect recorded_marks() == [1]
+  io.remove("map/pages")
+  create("map", [])
+  expect recorded_marks() == []
 }
