@@ -7,6 +7,8 @@ import io
 import system
 import ./btree
 import ./camera
+import ./history { History, Step }
+import ./history_files { DamagedHistory }
 import ./journal { ForeignJournal, Journal }
 import ./notation { Mistake, Triple }
 import ./page { Damaged }
@@ -26,6 +28,7 @@ type Command =
   | list(map: cli.File)  // print every object
   | view(map: cli.File, View)  // print the objects in a camera's view
   | ray(map: cli.File, Aim)  // print the objects along a ray, nearest first, with their distances
+  | history(map: cli.File)  // print the steps that can be undone or redone, oldest first
   | check(map: cli.File)  // verify the whole store
 
 data Shift {
@@ -104,6 +107,7 @@ type Outcome =
   | shown(Filed)
   | found(List<Object>)
   | hit(List<store.Hit>)
+  | recalled(History)
   | checked(store.Census)
 
 data BadLine { number: Int, mistake: Mistake }
@@ -174,6 +178,15 @@ fn print_filed(filed: Filed) {
   Console.print("loose bounds: {notation.bounds_text(filed.cube.loose_bounds())}")
 }
 
+fn step_text(step: Step) -> Text { "{step.number} {step.action.name} {step.count}" }
+
+fn print_history(history: History) {
+  for at, step in history.steps {
+    state = if at < history.done_count { "done" } else { "undone" }
+    Console.print("{step_text(step)} {state}")
+  }
+}
+
 fn print_census(census: store.Census) {
   Console.print("objects: {census.objects}")
   Console.print("occupied cubes: {census.cubes}")
@@ -188,6 +201,7 @@ fn print_outcome(outcome: Outcome) {
     :shown(filed) => print_filed(filed)
     :found(objects) => print_objects(objects)
     :hit(hits) => print_hits(hits)
+    :recalled(history) => print_history(history)
     :checked(census) => print_census(census)
   }
 }
@@ -245,6 +259,7 @@ fn run(command: Command) -> Outcome {
     :list(map) => :found(store.open(map.path(), :reading).all())
     :view(map, view) => :found(store.open(map.path(), :reading).find(view.camera().region()))
     :ray(map, aim) => :hit(store.open(map.path(), :reading).cast(gaze(aim.from, aim.toward)))
+    :history(map) => :recalled(store.open(map.path(), :reading).history())
     :check(map) => :checked(store.open(map.path(), :reading).check())
   }
 }
@@ -273,6 +288,7 @@ fn main() -> u8 {
       BadLine(line) => report(1, "line {line.number}: {line.mistake.message}")
       NoSelection(_) => report(2, "name the objects by their ids, or pass --stdin")
       Damaged(damage) => report(3, "the store is damaged: {damage.problem}")
+      DamagedHistory(damage) => report(3, "the history is damaged: {damage.problem}")
       ForeignJournal(_) => report(3, foreign_journal_text)
       io.Error(cause) => report(3, "{cause}")
       Unconfirmed(save) =>

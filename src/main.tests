@@ -317,7 +317,7 @@ test "a command acts on just the ids that were selected, or refuses and changes 
   })
 }
 
-const state: List<Text> = ["list map", "check map"]
+const state: List<Text> = ["list map", "check map", "history map"]
 
 test "whatever fails, a store is made entirely or not at all" with scenarios {
   scenarios.run(main, autostart: false, () => {
@@ -499,6 +499,7 @@ test "no command mixes a restored backup with the journal of later work" with sc
       "view map --from 0,1,0 --toward 1,1,0",
       "ray map --from 0,1,0 --toward 1,1,0",
       "check map",
+      "history map",
       "add map",
       "move map 1 --by 1,0,0",
       "place map",
@@ -564,5 +565,35 @@ test "with room for just the journal, a change is made, and is copied later" wit
     scenarios.main_host().edit_disk(disk => disk.free_bytes = 1 << 20)
     expect output_of("remove map 1") == "removed 1, changed 2 pages\n"
     expect output_of("check map").starts_with("objects: 67\n")
+  })
+}
+
+test "each change is a step, which counts the objects that it altered" with scenarios {
+  with_village(() => {
+    _ = output_of("move map 1 2 1 --by 1,0,0")
+    expect output_of("place map", "1 0,0,0 1,1,1\n3 100,0,-6 400,12,6").starts_with("moved 2,")
+    _ = output_of("remove map 2 3")
+    expect output_of("history map").lines()
+      == ["1 add 3 done", "2 move 2 done", "3 place 1 done", "4 remove 2 done"]
+  })
+}
+
+test "a command that alters nothing, or is refused, leaves the history alone" with scenarios {
+  with_village(() => {
+    expect output_of("move map 1 --by 0,0,0") == "moved 1, re-filed 0, changed 1 page\n"
+    expect output_of("place map", village) == "moved 3, re-filed 0, changed 1 page\n"
+    expect output_of("add map") == "added 0, changed 0 pages\n"
+    expect output_of("remove map --stdin") == "removed 0, changed 0 pages\n"
+    expect run_command("remove map 1 9").exit_code == 1
+    expect output_of("history map") == "1 add 3 done\n"
+  })
+}
+
+test "a store from an earlier version starts with an empty history" with scenarios {
+  with_village(() => {
+    write_file("older/pages", saved_pages())
+    expect output_of("history older") == ""
+    _ = output_of("remove older 1")
+    expect output_of("history older") == "1 remove 1 done\n"
   })
 }

@@ -6,9 +6,12 @@
 part proofs/store
 
 import bytes { Bytes }
+import ./alteration { Alteration, Draft }
 import ./btree { Tree }
 import ./cubes { Cube, CubeNumber }
 import ./geometry { MapBounds, Point, point }
+import ./history { Action, History }
+import ./history_files { Revision }
 import ./journal { Journal }
 import ./node { Key }
 import ./page { Damaged, Page, damaged_page }
@@ -147,13 +150,33 @@ fn in_id_order(objects: [Object]) -> List<Object> {
   sorted
 }
 
-// Each tree gets its records in its own order, which leaves its pages fuller.
+pub fn Store.history(self) -> History { @pages.history() }
+
+// Commits a command's change, which is a step if it altered anything.
+fn Store.commit(take self, action: Action, take draft: Draft) -> Commit {
+  if draft.count == 0 { return (take @pages).commit() }
+
+  revision = Revision.adding(@history(), action, draft)
+  (take @pages).commit(revision)
+}
+
 pub fn Store.add(take self, objects: [Object]) -> Commit {
   // main's claims about commits rest on these.
   claim before Pager.commit(_) { not Pager.commit called }
   claim if succeeds { Pager.commit returned _ }
   claim if fails and not (fails pager.Unconfirmed) { Journal.save never called }
 
+  @insert(objects)
+  var draft = Draft()
+  for object in objects {
+    draft.note(Alteration { id: object.id, before: none, after: object.bounds })
+  }
+
+  @commit(:add, draft)
+}
+
+// Each tree gets its records in its own order, which leaves its pages fuller.
+fn Store.insert(edit self, objects: [Object]) {
   var homes = List<Filed>()
   for object in in_id_order(objects) {
     invariant every home in homes {
@@ -169,7 +192,6 @@ pub fn Store.add(take self, objects: [Object]) -> Commit {
 
   homes.sort_by_int(home => home.cube.number)
   for home in homes { @file(home.cube, home.object) }
-  (take @pages).commit()
 }
 
 // A selection is a set, so an object that's named twice is still moved once.
@@ -196,16 +218,17 @@ pub fn Store.shift(take self, ids: [Id], offset: Point) -> Moves {
   }
 
   selected = selection(ids)
-  var refiled = 0
+  var refiled = 0, draft = Draft()
   for done, id in selected {
     invariant every moved in selected[..done] { was_shifted(moved, offset) }
 
     filed = @locate(id)
     bounds = geometry.shifted(filed.object.bounds, offset) else fail Refusal.off_map(id)
     if @move(filed, bounds) { refiled += 1 }
+    draft.note(Alteration { id, before: filed.object.bounds, after: bounds })
   }
 
-  Moves { objects: selected.size, refiled, commit: (take @pages).commit() }
+  Moves { objects: selected.size, refiled, commit: @commit(:move, draft) }
 }
 
 spec fn was_placed(object: Object) -> Bool {
@@ -220,16 +243,17 @@ pub fn Store.place(take self, objects: [Object]) -> Moves {
     every object in objects { was_placed(object) }
   }
 
-  var refiled = 0
+  var refiled = 0, draft = Draft()
   sorted = in_id_order(objects)
   for done, object in sorted {
     invariant every placed in sorted[..done] { was_placed(placed) }
 
     filed = @locate(object.id)
     if @move(filed, object.bounds) { refiled += 1 }
+    draft.note(Alteration { id: object.id, before: filed.object.bounds, after: object.bounds })
   }
 
-  Moves { objects: objects.size, refiled, commit: (take @pages).commit() }
+  Moves { objects: objects.size, refiled, commit: @commit(:place, draft) }
 }
 
 // Returns whether the object had to be re-filed.
@@ -267,13 +291,19 @@ pub data Removal { objects: Int, commit: Commit }
 
 pub fn Store.remove(take self, ids: [Id]) -> Removal {
   selected = selection(ids)
+  var draft = Draft()
   for id in selected {
     filed = @locate(id)
-    @erase(octree, octree_key(filed.cube, id))
-    @erase(index, index_key(id))
+    @delete(filed)
+    draft.note(Alteration { id, before: filed.object.bounds, after: none })
   }
 
-  Removal { objects: selected.size, commit: (take @pages).commit() }
+  Removal { objects: selected.size, commit: @commit(:remove, draft) }
+}
+
+fn Store.delete(edit self, filed: Filed) {
+  @erase(octree, octree_key(filed.cube, filed.object.id))
+  @erase(index, index_key(filed.object.id))
 }
 
 spec fn is_record_of(key: Key, value: [u8], object: Object) -> Bool {

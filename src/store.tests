@@ -178,7 +178,6 @@ test "if one of a group can't move, none does" {
 
 // A step acts on the ids in its range that it can, and `scale` sets how far things go.
 data Step { action: Action, first: u8, count: u8, scale: Scale, seed: u64 }
-type Action = add | shift | place | remove
 type Scale = Int where 8 <= it <= 29
 type Steps = List<Step> where it.size <= 10
 
@@ -205,7 +204,7 @@ test "a store agrees with a plain map" (steps: Steps, numbering: Ids) {
         if step.action == :add { _ = writer().add(objects) } else { _ = writer().place(objects) }
         for object in objects { model[object.id] = object.bounds }
       }
-      :shift => {
+      :move => {
         (x, y, z) = samples.random_corner(edit rng, reach)
         _ = writer().shift(ids, point(x, y, z))
         for id in ids {
