@@ -24,6 +24,7 @@ type Command =
   | move(map: cli.File, ids: List<Id>, Shift)  // move a group by one offset
   | place(map: cli.File)  // give objects the boxes on standard input
   | remove(map: cli.File, ids: List<Id>, Selection)  // remove a group
+  | forget(map: cli.File)  // drop the whole history, and leave the objects alone
   | show(map: cli.File, id: Id)  // print an object, and where it's filed
   | list(map: cli.File)  // print every object
   | view(map: cli.File, View)  // print the objects in a camera's view
@@ -100,10 +101,13 @@ spec fn Command.changes_objects(self) -> Bool {
   self is :add(..) | :move(..) | :place(..) | :remove(..)
 }
 
+spec fn Command.changes_store(self) -> Bool { @changes_objects() or self is :forget(_) }
+
 // What a command has to say, once it has let go of the store.
 type Outcome =
   | created
   | changed(summary: Text, Commit)
+  | forgot(Commit)
   | shown(Filed)
   | found(List<Object>)
   | hit(List<store.Hit>)
@@ -157,6 +161,10 @@ fn View.camera(self) -> camera.Camera {
 
 fn print_change(summary: Str, commit: Commit) {
   Console.print("{summary}, changed {commit.page_count.with_noun("page", "pages")}")
+  warn_of_delay(commit)
+}
+
+fn warn_of_delay(commit: Commit) {
   if commit.delay is some(cause) {
     Log.line("scenery: the change is safe in the journal, but isn't in the page file yet: {cause}")
   }
@@ -198,6 +206,7 @@ fn print_outcome(outcome: Outcome) {
   match outcome {
     :created => {}
     :changed(summary, commit) => print_change(summary, commit)
+    :forgot(commit) => warn_of_delay(commit)
     :shown(filed) => print_filed(filed)
     :found(objects) => print_objects(objects)
     :hit(hits) => print_hits(hits)
@@ -224,13 +233,13 @@ fn run(command: Command) -> Outcome {
   // A command that's refused, or that meets damage or an unusable file, saves no change.
   claim if fails and not (fails Unconfirmed) { Journal.save never called }
 
-  // Only a command that changes objects writes to an existing store.
-  claim before Pager.commit(_) { command.changes_objects() and not Pager.commit called }
-  claim before pager.recover(_, _, _) { command.changes_objects() }
+  // Only a command that changes objects or the history writes to an existing store.
+  claim before Pager.commit(_) { command.changes_store() and not Pager.commit called }
+  claim before pager.recover(_, _, _) { command.changes_store() }
   claim before pager.create(_, _) { command is :init(_) }
 
   claim if succeeds { (result is :changed(..)) == command.changes_objects() }
-  claim if succeeds and command.changes_objects() { Pager.commit returned _ }
+  claim if succeeds and command.changes_store() { Pager.commit returned _ }
 
   match command {
     :init(map) => {
@@ -255,6 +264,7 @@ fn run(command: Command) -> Outcome {
       removal = store.open(map.path(), :writing).remove(selected)
       :changed("removed {removal.objects}", removal.commit)
     }
+    :forget(map) => :forgot(store.open(map.path(), :writing).forget())
     :show(map, id) => :shown(locate(map.path(), id))
     :list(map) => :found(store.open(map.path(), :reading).all())
     :view(map, view) => :found(store.open(map.path(), :reading).find(view.camera().region()))
@@ -276,6 +286,8 @@ fn refusal_text(refusal: Refusal) -> Text {
 const foreign_journal_text =
   "the journal doesn't belong to this page file, so move the journal away if a backup was restored"
 
+const forget_advice = "Use `scenery forget` to drop the history and keep the objects"
+
 fn report(exit_code: u8, message: Str) -> u8 {
   io.report(exit_code, "scenery: {system.unquoted_line(message)}")
 }
@@ -288,7 +300,8 @@ fn main() -> u8 {
       BadLine(line) => report(1, "line {line.number}: {line.mistake.message}")
       NoSelection(_) => report(2, "name the objects by their ids, or pass --stdin")
       Damaged(damage) => report(3, "the store is damaged: {damage.problem}")
-      DamagedHistory(damage) => report(3, "the history is damaged: {damage.problem}")
+      DamagedHistory(damage) =>
+        report(3, "the history is damaged: {damage.problem}. {forget_advice}")
       ForeignJournal(_) => report(3, foreign_journal_text)
       io.Error(cause) => report(3, "{cause}")
       Unconfirmed(save) =>

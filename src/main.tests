@@ -504,6 +504,7 @@ test "no command mixes a restored backup with the journal of later work" with sc
       "move map 1 --by 1,0,0",
       "place map",
       "remove map 1",
+      "forget map",
     ] {
       expect run_command(command) == failure(3, foreign_journal)
       expect saved_pages() == backup and read_file_bytes("map/journal") == left
@@ -595,5 +596,52 @@ test "a store from an earlier version starts with an empty history" with scenari
     expect output_of("history older") == ""
     _ = output_of("remove older 1")
     expect output_of("history older") == "1 remove 1 done\n"
+  })
+}
+
+test "forget leaves the objects alone, frees the steps and starts the numbers again"
+    with scenarios {
+  with_village(() => {
+    _ = output_of("remove map 1")
+    before = saved_pages()
+    expect output_of("forget map") == "" and output_of("history map") == ""
+    expect saved_pages() == before and read_file_bytes("map/history.2.step") is none
+    _ = output_of("remove map 2")
+    expect output_of("history map") == "1 remove 1 done\n"
+  })
+}
+
+test "whatever fails, the history is forgotten entirely or not at all" with scenarios {
+  with_village(() => {
+    _ = output_of("remove map 1")
+    check_all_or_nothing("forget map", reads: state)
+  })
+}
+
+fn history_damage(problem: Str) -> CommandResult {
+  advice = "Use `scenery forget` to drop the history and keep the objects"
+  failure(3, "the history is damaged: {problem}. {advice}")
+}
+
+const object_queries: List<Text> = [
+  "list map",
+  "show map 2",
+  "view map --from 0,1,0 --toward 1,1,0",
+  "ray map --from 0,1,0 --toward 1,1,0",
+]
+
+test "a damaged list of steps stops changes, but not queries, until it's forgotten" with scenarios {
+  with_village(() => {
+    (before, answers) = (saved_pages(), object_queries.map(query => output_of(query)))
+    write_file("map/history.index", "rubbish")
+    for command in ["history map", "move map 1 --by 1,0,0", "remove map 1"] {
+      expect run_command(command) == history_damage("the list of steps is corrupt")
+    }
+
+    expect output_of("place map", village).starts_with("moved 3,")
+    expect saved_pages() == before and object_queries.map(query => output_of(query)) == answers
+    _ = output_of("forget map")
+    _ = output_of("remove map 1")
+    expect output_of("history map") == "1 remove 1 done\n"
   })
 }

@@ -3,7 +3,7 @@
 // each id's cube. It doesn't name a page, so only re-filing an object changes it.
 //
 // Each change takes the Store and commits once, so a refused group can't be half saved.
-part proofs/store
+part undo, proofs/store
 
 import bytes { Bytes }
 import ./alteration { Alteration, Draft }
