@@ -1,10 +1,30 @@
 // What a step did to each object, and the records that this is saved as.
 import bytes { Bytes }
 import ./geometry { Coordinate, MapBounds, point }
+import ./history { Direction }
 import ./store { Id }
 
 // A box is none while there's no such object.
 pub data Alteration { id: Id, before: MapBounds?, after: MapBounds? }
+
+pub fn Alteration.directed(self, direction: Direction) -> Alteration {
+  match direction {
+    :undo => Alteration { id: @id, before: @after, after: @before }
+    :redo => self
+  }
+}
+
+// What a run of alterations comes to, as one for each object.
+pub type NetEffect = Map<Id, Alteration>
+
+// Adds an alteration to the run. Returns false if it doesn't start where the run left its object.
+pub fn chain(edit net: NetEffect, next: Alteration) -> Bool {
+  edit so_far = net.get_or_insert(next.id, Alteration { ..next, after: next.before })
+  if so_far.after != next.before { return false }
+
+  so_far.after = next.after
+  true
+}
 
 // A box's low corner and then its size, which takes fewer bytes than its high corner would. In an
 // array, each number would take as many bytes as the largest.

@@ -6,12 +6,12 @@
 part undo, proofs/store
 
 import bytes { Bytes }
-import ./alteration { Alteration, Draft }
+import ./alteration { Alteration, Draft, NetEffect }
 import ./btree { Tree }
 import ./cubes { Cube, CubeNumber }
 import ./geometry { MapBounds, Point, point }
-import ./history { Action, History }
-import ./history_files { Revision }
+import ./history { Action, History, Trip }
+import ./history_files { DamagedHistory, Revision }
 import ./journal { Journal }
 import ./node { Key }
 import ./page { Damaged, Page, damaged_page }
@@ -133,7 +133,13 @@ fn Store.erase(edit self, tree: Tree, key: Key) {
 pub fn Store.locate(edit self, id: Id) -> Filed {
   claim if succeeds { result.cube.is_on_grid() and result.object.id == id }
 
-  entry = index.get(edit @pages, index_key(id)) else fail Refusal.unknown(id)
+  @look_up(id) else fail Refusal.unknown(id)
+}
+
+fn Store.look_up(edit self, id: Id) -> Filed? {
+  claim if succeeds and result is some(filed) { filed.cube.is_on_grid() and filed.object.id == id }
+
+  entry = try index.get(edit @pages, index_key(id))
   cube = decode_cube(id, node.number_at(entry, 0))
   key = octree_key(cube, id)
   value = octree.get(edit @pages, key) else fail damaged_object(id, "isn't in its cube")

@@ -3,6 +3,7 @@ import random
 import system { FakeDisk }
 import ./page { page_size }
 import ./geometry { Bounds }
+import ./history { Direction }
 import ./samples { Corner, block, box_between }
 
 with Fs, Disk, FileInfo, FileControl = FakeDisk.new()
@@ -188,46 +189,165 @@ table Ids  | base: Id {
   wrapping | 0xffff_ffff_ffff_ff80
 }
 
+type Boxes = Map<Id, MapBounds>
+
+// Takes the step in both the store and the model.
+fn Step.run(self, numbering: Ids, edit model: Boxes) {
+  var rng = random.new(@seed)
+  reach = 1 << @scale
+  ids = List
+    .filled_by(@count, at => numbering.base +% u64(at + @first))
+    .filter(id => model.has(id) == (@action != :add))
+  objects = ids.map(id => Object { id, bounds: samples.random_box(edit rng, reach) })
+  match @action {
+    :add | :place => {
+      if @action == :add { _ = writer().add(objects) } else { _ = writer().place(objects) }
+      for object in objects { model[object.id] = object.bounds }
+    }
+    :move => {
+      (x, y, z) = samples.random_corner(edit rng, reach)
+      _ = writer().shift(ids, point(x, y, z))
+      for id in ids {
+        Bounds { low, high } = model[id]
+        model[id] =
+          box_between((low.x + x, low.y + y, low.z + z), (high.x + x, high.y + y, high.z + z))
+      }
+    }
+    :remove => {
+      _ = writer().remove(ids)
+      for id in ids { _ = model.swap_remove(id) }
+    }
+  }
+}
+
+fn cubes_of(model: Boxes) -> Map<Id, Cube> {
+  var store = reader()
+  Map.of(model.keys(), id => (id, store.locate(id).cube))
+}
+
+// An object has to keep its cube if that still holds it, and otherwise be filed afresh.
+fn expect_objects(model: Boxes, cubes_before: Map<Id, Cube>) {
+  var store = reader()
+  expect store.check().objects == model.size
+  expect store.all() == model.keys().sorted().map(id => Object { id, bounds: model[id] })
+  for id, bounds in model {
+    if cubes_before.get(id) is some(cube) and cube.holds(bounds) {
+      expect store.locate(id).cube == cube
+    } else {
+      expect store.locate(id).cube == cubes.home_of(bounds)
+    }
+  }
+}
+
 test "a store agrees with a plain map" (steps: Steps, numbering: Ids) {
   start_with([])
-  var model = Map<Id, MapBounds>()
+  var model: Boxes = Map()
   for step in steps {
-    var rng = random.new(step.seed)
-    reach = 1 << step.scale
-    ids = List
-      .filled_by(step.count, at => numbering.base +% u64(at + step.first))
-      .filter(id => model.has(id) == (step.action != :add))
-    objects = ids.map(id => Object { id, bounds: samples.random_box(edit rng, reach) })
-    cubes_before = Map.of(if step.action == :add { [] } else { ids }, id => (id, locate(id).cube))
-    match step.action {
-      :add | :place => {
-        if step.action == :add { _ = writer().add(objects) } else { _ = writer().place(objects) }
-        for object in objects { model[object.id] = object.bounds }
-      }
-      :move => {
-        (x, y, z) = samples.random_corner(edit rng, reach)
-        _ = writer().shift(ids, point(x, y, z))
-        for id in ids {
-          Bounds { low, high } = model[id]
-          model[id] =
-            box_between((low.x + x, low.y + y, low.z + z), (high.x + x, high.y + y, high.z + z))
+    cubes_before = cubes_of(model)
+    step.run(numbering, edit model)
+    expect_objects(model, cubes_before)
+  }
+}
+
+type Event = change(Step) | undo_through(u8) | redo_through(u8)
+type Events = List<Event> where it.size <= 16
+
+// The model of a history keeps the whole map from before and after each step.
+data Snapshots { number: Int, action: Action, before: Boxes, after: Boxes, is_done: Bool = true }
+
+fn Snapshots.count(self) -> Int {
+  Set.of(@before.keys() + @after.keys()).count(id => @before.get(id) != @after.get(id))
+}
+
+test "undo and redo agree with keeping a copy of every map" (events: Events, numbering: Ids) {
+  start_with([])
+  var model: Boxes = Map(), kept = List<Snapshots>(), last_number = 0
+  first = Step { action: :add, first: 0, count: 100, scale: 20, seed: 1 }
+  for event in [Event.change(first)] + events {
+    cubes_before = cubes_of(model)
+    match event {
+      :change(step) => {
+        before = copy model
+        step.run(numbering, edit model)
+        if model != before {
+          last_number += 1
+          kept.retain(entry => entry.is_done)
+          kept.push(Snapshots { number: last_number, action: step.action, before, after: model })
         }
       }
-      :remove => {
-        _ = writer().remove(ids)
-        for id in ids { _ = model.swap_remove(id) }
+      :undo_through(choice) => {
+        number = kept[choice % kept.size].number
+        _ = travel(:undo, number)
+        for edit entry in reverse kept {
+          if entry.is_done and entry.number >= number {
+            model = entry.before
+            entry.is_done = false
+          }
+        }
+      }
+      :redo_through(choice) => {
+        number = kept[choice % kept.size].number
+        _ = travel(:redo, number)
+        for edit entry in kept {
+          if not entry.is_done and entry.number <= number {
+            model = entry.after
+            entry.is_done = true
+          }
+        }
       }
     }
 
-    var store = reader()
-    expect store.check().objects == model.size
-    expect store.all() == model.keys().sorted().map(id => Object { id, bounds: model[id] })
-    for id, cube in cubes_before {
-      if model.get(id) is some(bounds) {
-        expect (store.locate(id).cube == cube) == cube.holds(bounds)
-      }
+    expect_objects(model, cubes_before)
+    saved = reader().history()
+    expect saved.steps.size == kept.size
+    for at, entry in kept {
+      step = saved.steps[at]
+      expect step.number == entry.number and step.action == entry.action
+      expect step.count == entry.count() and (at < saved.done_count) == entry.is_done
     }
   }
+}
+
+fn travel(direction: Direction, number: Int) -> Commit {
+  store = writer()
+  trip = store.history().trip_through(direction, number) else panic("the test keeps this step")
+  store.travel(trip)
+}
+
+test "undoing or redoing a nudge changes one page" {
+  start_with(road(256, 7))
+  _ = writer().shift([100], point(8000, 0, -8000))
+  for direction in Direction.all {
+    expect pages_changed_by(() => { expect travel(direction, 2).page_count == 1 }) == 1
+  }
+}
+
+test "an object keeps its cube if its final box fits, wherever the steps took it" {
+  start_with([Object { id: 1, bounds: block(0, 0, 0, 400) }])
+  _ = writer().place([sign(1, 0)])
+  _ = writer().shift([1], point(90_000_000, 0, 0))
+  _ = writer().remove([1])
+  _ = writer().add([Object { id: 1, bounds: block(0, 0, 0, 900) }])
+  large_cube = locate(1).cube
+  expect travel(:undo, 3).page_count == 1
+  expect locate(1) == Filed { cube: large_cube, object: sign(1, 0) }
+}
+
+test "an object that comes back is filed afresh" {
+  start_with([Object { id: 1, bounds: block(0, 0, 0, 400) }])
+  _ = writer().place([sign(1, 0)])
+  _ = writer().remove([1])
+  _ = travel(:undo, 3)
+  expect locate(1).cube.level == 0
+}
+
+test "steps that cancel out change no page, but are still undone" {
+  start_with([sign(1, 0)])
+  _ = writer().add([sign(2, 0)])
+  _ = writer().shift([1, 2], point(500_000, 0, 0))
+  _ = writer().shift([1], point(-500_000, 0, 0))
+  _ = writer().remove([2])
+  expect travel(:undo, 2).page_count == 0 and reader().history().done_count == 1
 }
 
 // Fills a store with boxes of all sizes, and then pushes many against their cubes' loose bounds,
