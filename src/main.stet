@@ -7,10 +7,10 @@ import io
 import system
 import ./btree
 import ./camera
-import ./history { History, Step }
+import ./history { Direction, History, Step, Trip }
 import ./history_files { DamagedHistory }
 import ./journal { ForeignJournal, Journal }
-import ./notation { Mistake, Triple }
+import ./notation { Mistake, Triple, WholeNumber }
 import ./page { Damaged }
 import ./pager { Commit, Pager, Unconfirmed }
 import ./ray
@@ -24,6 +24,8 @@ type Command =
   | move(map: cli.File, ids: List<Id>, Shift)  // move a group by one offset
   | place(map: cli.File)  // give objects the boxes on standard input
   | remove(map: cli.File, ids: List<Id>, Selection)  // remove a group
+  | undo(map: cli.File, Extent)  // reverse the latest step that's done
+  | redo(map: cli.File, Extent)  // repeat the earliest step that's undone
   | forget(map: cli.File)  // drop the whole history, and leave the objects alone
   | show(map: cli.File, id: Id)  // print an object, and where it's filed
   | list(map: cli.File)  // print every object
@@ -39,6 +41,10 @@ data Shift {
 
 data Selection {
   stdin: Bool,  // also select the ids, or a query's objects, on standard input
+}
+
+data Extent {
+  through: WholeNumber?,  // go as far as step N, and include it
 }
 
 data Aim {
@@ -73,6 +79,7 @@ View is cli.Cli {
 
 Aim is cli.Cli { from as "--from X,Y,Z", toward as "--toward X,Y,Z" }
 Shift is cli.Cli { by as "--by X,Y,Z" }
+Extent is cli.Cli { through as "--through N" }
 
 // However large its group, a command commits at most once, so a kill can't split the group.
 claim before Pager.commit(_) { not Pager.commit called }
@@ -96,17 +103,21 @@ claim never uses pager.open except [run]
 
 // A command says that it changed something only after its commit.
 claim before print_change(_, _) { Pager.commit returned _ }
+claim before print_trip(_, _) { Pager.commit returned _ }
 
 spec fn Command.changes_objects(self) -> Bool {
   self is :add(..) | :move(..) | :place(..) | :remove(..)
 }
 
-spec fn Command.changes_store(self) -> Bool { @changes_objects() or self is :forget(_) }
+spec fn Command.changes_store(self) -> Bool {
+  @changes_objects() or self is :undo(..) | :redo(..) | :forget(_)
+}
 
 // What a command has to say, once it has let go of the store.
 type Outcome =
   | created
   | changed(summary: Text, Commit)
+  | traveled(Trip, Commit)
   | forgot(Commit)
   | shown(Filed)
   | found(List<Object>)
@@ -116,6 +127,7 @@ type Outcome =
 
 data BadLine { number: Int, mistake: Mistake }
 data NoSelection {}
+type NoTrip = at_end(Direction) | not_kept(WholeNumber)
 
 fn for_each_line(handle: fn([u8]) fails Mistake) {
   var number = 0
@@ -188,6 +200,14 @@ fn print_filed(filed: Filed) {
 
 fn step_text(step: Step) -> Text { "{step.number} {step.action.name} {step.count}" }
 
+fn print_trip(trip: Trip, commit: Commit) {
+  for step in trip.steps {
+    Console.print("{trip.direction.past_tense} {step_text(step)}")
+  }
+
+  warn_of_delay(commit)
+}
+
 fn print_history(history: History) {
   for at, step in history.steps {
     state = if at < history.done_count { "done" } else { "undone" }
@@ -206,6 +226,7 @@ fn print_outcome(outcome: Outcome) {
   match outcome {
     :created => {}
     :changed(summary, commit) => print_change(summary, commit)
+    :traveled(trip, commit) => print_trip(trip, commit)
     :forgot(commit) => warn_of_delay(commit)
     :shown(filed) => print_filed(filed)
     :found(objects) => print_objects(objects)
@@ -220,6 +241,23 @@ fn locate(map: Path, id: Id) -> Filed {
 
   var opened = store.open(map, :reading)
   opened.locate(id)
+}
+
+fn choose_trip(history: History, direction: Direction, extent: Extent) -> Trip {
+  match extent.through {
+    none => history.next_trip(direction) else fail NoTrip.at_end(direction)
+    some(last) => {
+      number = last.digits.to_int() else fail NoTrip.not_kept(last)
+      history.trip_through(direction, number) else fail NoTrip.not_kept(last)
+    }
+  }
+}
+
+fn travel(map: Path, direction: Direction, extent: Extent) -> Outcome {
+  opened = store.open(map, :writing)
+  trip = choose_trip(opened.history(), direction, extent)
+  commit = opened.travel(trip)
+  :traveled(trip, commit)
 }
 
 fn moved(moves: Moves) -> Outcome {
@@ -264,6 +302,8 @@ fn run(command: Command) -> Outcome {
       removal = store.open(map.path(), :writing).remove(selected)
       :changed("removed {removal.objects}", removal.commit)
     }
+    :undo(map, extent) => travel(map.path(), :undo, extent)
+    :redo(map, extent) => travel(map.path(), :redo, extent)
     :forget(map) => :forgot(store.open(map.path(), :writing).forget())
     :show(map, id) => :shown(locate(map.path(), id))
     :list(map) => :found(store.open(map.path(), :reading).all())
@@ -298,6 +338,8 @@ fn main() -> u8 {
     return match failure {
       Refusal(refusal) => report(1, refusal_text(refusal))
       BadLine(line) => report(1, "line {line.number}: {line.mistake.message}")
+      NoTrip(:at_end(direction)) => report(1, "there's nothing to {direction.name}")
+      NoTrip(:not_kept(number)) => report(1, "there's no step {number} in the history")
       NoSelection(_) => report(2, "name the objects by their ids, or pass --stdin")
       Damaged(damage) => report(3, "the store is damaged: {damage.problem}")
       DamagedHistory(damage) =>

@@ -68,8 +68,8 @@ test "all the ids on one line are selected" with scenarios {
   })
 }
 
-test "lines of ids and saved listings select, and a bad line or id refuses them all"
-    with scenarios {
+// Adds six boxes, moves some of them twice, and removes the last two.
+fn with_four_steps(scene: fn()) {
   scenarios.run(main, autostart: false, () => {
     _ = output_of("init map")
     boxes = List.filled_by(6, at => "{at + 1} {5 * at},0,0 {5 * at + 1},1,1\n").join("")
@@ -86,7 +86,13 @@ test "lines of ids and saved listings select, and a bad line or id refuses them 
     expect output_of("remove map --stdin", "5\t6  5") == "removed 2, changed 2 pages\n"
     expect output_of("list map").lines()
       == ["1 0,2,1 1,3,2", "2 5,0,1 6,1,2", "3 10,0,1 11,1,2", "4 15,2,0 16,3,1"]
+    scene()
   })
+}
+
+test "lines of ids and saved listings select, and a bad line or id refuses them all"
+    with scenarios {
+  with_four_steps(() => { expect output_of("history map").lines().size == 4 })
 }
 
 test "show and check say how objects are filed" with scenarios {
@@ -504,6 +510,8 @@ test "no command mixes a restored backup with the journal of later work" with sc
       "move map 1 --by 1,0,0",
       "place map",
       "remove map 1",
+      "undo map",
+      "redo map",
       "forget map",
     ] {
       expect run_command(command) == failure(3, foreign_journal)
@@ -521,6 +529,10 @@ table Concurrent | arguments: Str                             | input: Str {
   place          | "place map"                                | reshaped
   add            | "add map"                                  | "200 0,0,0 1,2,1\n201 9000,0,0 9001,2,1"
   remove         | "remove map 0 150"                         | ""
+  undo           | "undo map"                                 | ""
+  redo           | "redo map"                                 | ""
+  forget         | "forget map"                               | ""
+  history        | "history map"                              | ""
   pick           | "ray map --from -5,1,0.5 --toward 0,1,0.5" | ""
 }
 
@@ -634,7 +646,13 @@ test "a damaged list of steps stops changes, but not queries, until it's forgott
   with_village(() => {
     (before, answers) = (saved_pages(), object_queries.map(query => output_of(query)))
     write_file("map/history.index", "rubbish")
-    for command in ["history map", "move map 1 --by 1,0,0", "remove map 1"] {
+    for command in [
+      "history map",
+      "undo map",
+      "redo map",
+      "move map 1 --by 1,0,0",
+      "remove map 1",
+    ] {
       expect run_command(command) == history_damage("the list of steps is corrupt")
     }
 
@@ -643,5 +661,128 @@ test "a damaged list of steps stops changes, but not queries, until it's forgott
     _ = output_of("forget map")
     _ = output_of("remove map 1")
     expect output_of("history map") == "1 remove 1 done\n"
+  })
+}
+
+test "steps are undone and redone, until a new step drops the undone ones" with scenarios {
+  with_four_steps(() => {
+    expect output_of("undo map") == "undid 4 remove 2\n"
+    expect output_of("undo map --through 2") == "undid 3 move 2\nundid 2 move 3\n"
+    expect output_of("undo map --through 2") == ""
+    expect output_of("redo map") == "redid 2 move 3\n"
+    expect output_of("history map").lines()
+      == ["1 add 6 done", "2 move 3 done", "3 move 2 undone", "4 remove 2 undone"]
+    expect output_of("place map", "1 0,0,1 1,1,2\n5 20,0,3 21,1,4\n")
+      == "moved 2, re-filed 0, changed 1 page\n"
+    expect run_command("redo map --through 3") == failure(1, "there's no step 3 in the history")
+    expect output_of("history map") == "1 add 6 done\n2 move 3 done\n5 place 1 done\n"
+    expect output_of("list map").lines() == [
+      "1 0,0,1 1,1,2", "2 5,0,1 6,1,2", "3 10,0,1 11,1,2", "4 15,0,0 16,1,1", "5 20,0,3 21,1,4",
+      "6 25,0,0 26,1,1",
+    ]
+  })
+}
+
+test "an undo or a redo needs a kept step, and a whole number" with scenarios {
+  with_village(() => {
+    command = each("undo", "redo")
+    for number in ["0", "2", "99999999999999999999999"] {
+      expect run_command("{command} map --through {number}")
+        == failure(1, "there's no step {number} in the history")
+    }
+
+    for word in ["", "-1", "1.5", "1e0", "one"] {
+      expect run_command("{command} map --through={word}").exit_code == 2
+    }
+
+    if command == "undo" { _ = output_of("undo map") }
+    expect run_command("{command} map") == failure(1, "there's nothing to {command}")
+  })
+}
+
+test "undone steps outlast a command that alters nothing, or is refused" with scenarios {
+  with_four_steps(() => {
+    after = output_of("list map")
+    _ = output_of("undo map --through 3")
+    _ = output_of("move map 1 --by 0,0,0")
+    expect run_command("remove map 1 9").exit_code == 1
+    expect output_of("redo map --through 4") == "redid 3 move 2\nredid 4 remove 2\n"
+    expect output_of("redo map --through 3") == "" and output_of("list map") == after
+  })
+}
+
+fn with_reworked_road(scene: fn()) {
+  with_road(() => {
+    _ = output_of("place map", reshaped)
+    _ = output_of("remove map --stdin", signs(20, 100, 1))
+    _ = output_of("add map", signs(110, 5, 3))
+    scene()
+  })
+}
+
+test "whatever fails, several steps are undone entirely or not at all" with scenarios {
+  with_reworked_road(() => check_all_or_nothing("undo map --through 2", reads: state))
+}
+
+test "whatever fails, several steps are redone entirely or not at all" with scenarios {
+  with_reworked_road(() => {
+    _ = output_of("undo map --through 2")
+    check_all_or_nothing("redo map --through 4", reads: state)
+  })
+}
+
+test "whatever fails, undone steps are dropped only along with a new step" with scenarios {
+  with_four_steps(() => {
+    _ = output_of("undo map --through 3")
+    check_all_or_nothing("remove map 1", reads: state)
+  })
+}
+
+test "a damaged step stops just the undos and redos that cover it" with scenarios {
+  with_four_steps(() => {
+    (before, steps) = (saved_pages(), output_of("history map"))
+    write_file("map/history.2.step", "rubbish")
+    expect run_command("undo map --through 1") == history_damage("step 2 is corrupt")
+    expect saved_pages() == before and output_of("history map") == steps
+
+    _ = output_of("undo map --through 3")
+    scenarios.remove_file("map/history.4.step")
+    expect run_command("redo map --through 4") == history_damage("step 4 is missing")
+    expect output_of("redo map") == "redid 3 move 2\n"
+  })
+}
+
+// Changes the objects and not the history, as copying an earlier version's backup over them does.
+fn change_unrecorded(command: Str, input: Str) {
+  write_file("other/pages", saved_pages())
+  _ = output_of("{command} other", input)
+  write_file("map/pages", read_file_bytes("other/pages") else panic("it was just written"))
+}
+
+test "steps aren't applied if an object is present, absent or elsewhere" with scenarios {
+  (command, input, id) = each(
+    ("add", "6 25,0,0 26,1,1", 6),
+    ("remove --stdin", "2", 2),
+    ("move --stdin --by 0.001,0,0", "3", 3),
+  )
+  with_four_steps(() => {
+    change_unrecorded(command, input)
+    (before, steps) = (saved_pages(), output_of("history map"))
+    report = history_damage("object {id} isn't as the steps expect")
+    expect run_command("undo map --through {each(1, 2)}") == report
+    expect saved_pages() == before and output_of("history map") == steps
+  })
+}
+
+test "nor if an object changed between two of them, or since they were undone" with scenarios {
+  with_village(() => {
+    _ = output_of("move map 1 --by 1,0,0")
+    is_undone = each(false, true)
+    if is_undone { _ = output_of("undo map") }
+    change_unrecorded("move --stdin --by 0,1,0", "1")
+    if not is_undone { _ = output_of("move map 1 --by 0,0,1") }
+
+    report = history_damage("object 1 isn't as the steps expect")
+    expect run_command(if is_undone { "redo map" } else { "undo map --through 2" }) == report
   })
 }

@@ -34,6 +34,22 @@ pub Triple is FromText {
   fn read(text: Str) -> Triple? { Triple { point: try read_point(text) } }
 }
 
+// A number on the command line. It's kept as it was written, since it may be too large for an Int.
+pub data WholeNumber { digits: Text }
+
+pub WholeNumber is Shown {
+  fn text(self) -> Text { @digits }
+}
+
+pub WholeNumber is FromText {
+  misfit = "must be a whole number"
+
+  fn read(text: Str) -> WholeNumber? {
+    if text.is_empty() or not text.bytes.all(byte => byte.is_digit()) { return none }
+    WholeNumber { digits: text }
+  }
+}
+
 pub fn bounds_text(bounds: Bounds) -> Text { "{point_text(bounds.low)} {point_text(bounds.high)}" }
 
 pub fn object_text(object: Object) -> Text { "{object.id} {bounds_text(object.bounds)}" }
