@@ -40,6 +40,12 @@ pub fn History.next_trip(self, direction: Direction) -> Trip? {
   if 0 <= at < @steps.size { @trip_over(direction, at) } else { none }
 }
 
+// Returns the trip to one end, or none if there are no steps.
+pub fn History.longest_trip(self, direction: Direction) -> Trip? {
+  if @steps.is_empty() { return none }
+  @trip_over(direction, if direction == :undo { 0 } else { @steps.size - 1 })
+}
+
 // Returns none if no kept step has that number.
 pub fn History.trip_through(self, direction: Direction, number: Int) -> Trip? {
   @trip_over(direction, try @steps.find_where(step => step.number == number))

@@ -32,7 +32,7 @@ type Command =
   | view(map: cli.File, View)  // print the objects in a camera's view
   | ray(map: cli.File, Aim)  // print the objects along a ray, nearest first, with their distances
   | history(map: cli.File)  // print the steps that can be undone or redone, oldest first
-  | check(map: cli.File)  // verify the whole store
+  | check(map: cli.File)  // verify the whole store, and its history
 
 data Shift {
   by: Triple,   // the offset
@@ -243,6 +243,15 @@ fn locate(map: Path, id: Id) -> Filed {
   opened.locate(id)
 }
 
+fn check(map: Path) -> store.Census {
+  claim pager.recover never called
+
+  opened = store.open(map, :reading)
+  census = opened.check()
+  opened.check_history()
+  census
+}
+
 fn choose_trip(history: History, direction: Direction, extent: Extent) -> Trip {
   match extent.through {
     none => history.next_trip(direction) else fail NoTrip.at_end(direction)
@@ -310,7 +319,7 @@ fn run(command: Command) -> Outcome {
     :view(map, view) => :found(store.open(map.path(), :reading).find(view.camera().region()))
     :ray(map, aim) => :hit(store.open(map.path(), :reading).cast(gaze(aim.from, aim.toward)))
     :history(map) => :recalled(store.open(map.path(), :reading).history())
-    :check(map) => :checked(store.open(map.path(), :reading).check())
+    :check(map) => :checked(check(map.path()))
   }
 }
 

@@ -470,10 +470,12 @@ test "a query can't tell an older leaf from the latest" with scenarios {
   })
 }
 
-test "a nudge whose write was lost leaves no trace, even for check" with scenarios {
+test "check notices a nudge whose write was lost, but only while its step is kept" with scenarios {
   with_road(() => {
     before = saved_pages()
     lose_write(near_leaf, "move map 5 --by 1,0,0")
+    expect run_command("check map") == history_damage("object 5 isn't as the steps expect")
+    _ = output_of("forget map")
     expect saved_pages() == before and output_of("check map").starts_with("objects: 200\n")
   })
 }
@@ -485,6 +487,13 @@ fn leave_journal(arguments: Str, input: Str = "") {
   scenarios.main_host().edit_disk(disk => disk.syncs_before_failure = none)
 }
 
+// Copies the files of a store that has at most one step.
+fn copy_store(from: Str, to: Str) {
+  for name in ["pages", "history.index", "history.1.step"] {
+    if read_file_bytes("{from}/{name}") is some(contents) { write_file("{to}/{name}", contents) }
+  }
+}
+
 const foreign_journal =
   "the journal doesn't belong to this page file, so move the journal away if a backup was restored"
 
@@ -494,10 +503,11 @@ test "no command mixes a restored backup with the journal of later work" with sc
     _ = output_of("init map")
     _ = output_of("add map", road)
     backup = saved_pages()
+    copy_store("map", "backup")
     _ = output_of("move map --stdin --by 0,0,1", road)
     leave_journal("move map 1000 --by 0,1,0")
     left = read_file_bytes("map/journal")
-    write_file("map/pages", backup)
+    copy_store("backup", "map")
 
     for command in [
       "list map",
@@ -648,6 +658,7 @@ test "a damaged list of steps stops changes, but not queries, until it's forgott
     write_file("map/history.index", "rubbish")
     for command in [
       "history map",
+      "check map",
       "undo map",
       "redo map",
       "move map 1 --by 1,0,0",
@@ -770,6 +781,7 @@ test "steps aren't applied if an object is present, absent or elsewhere" with sc
     (before, steps) = (saved_pages(), output_of("history map"))
     report = history_damage("object {id} isn't as the steps expect")
     expect run_command("undo map --through {each(1, 2)}") == report
+    expect run_command("check map") == report
     expect saved_pages() == before and output_of("history map") == steps
   })
 }
@@ -784,5 +796,34 @@ test "nor if an object changed between two of them, or since they were undone" w
 
     report = history_damage("object 1 isn't as the steps expect")
     expect run_command(if is_undone { "redo map" } else { "undo map --through 2" }) == report
+    expect run_command("check map") == report
+  })
+}
+
+test "check reports any corrupt step, done or undone, and nothing else needs it" with scenarios {
+  with_four_steps(() => {
+    _ = output_of("undo map --through 3")
+    queries = object_queries + ["history map"]
+    answers = queries.map(query => output_of(query))
+    number = each(1..=4)
+    write_file("map/history.{number}.step", "")
+    expect run_command("check map") == history_damage("step {number} is corrupt")
+    expect queries.map(query => output_of(query)) == answers
+    _ = output_of("remove map 1")
+    _ = output_of("forget map")
+    expect output_of("check map").starts_with("objects: 5\n")
+  })
+}
+
+test "a backup has its history, and hides later steps when it's copied back" with scenarios {
+  with_village(() => {
+    copy_store("map", "backup")
+    _ = output_of("remove map 1")
+    _ = output_of("remove map 2")
+    copy_store("backup", "map")
+    expect output_of("undo {each("backup", "map")}") == "undid 1 add 3\n"
+    _ = output_of("add map", signs(9, 1, 0))
+    expect read_file_bytes("map/history.3.step") is none
+    expect output_of("undo map") == "undid 2 add 1\n"
   })
 }

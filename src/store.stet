@@ -10,7 +10,7 @@ import ./alteration { Alteration, Draft, NetEffect }
 import ./btree { Tree }
 import ./cubes { Cube, CubeNumber }
 import ./geometry { MapBounds, Point, point }
-import ./history { Action, History, Trip }
+import ./history { Action, Direction, History, Trip }
 import ./history_files { DamagedHistory, Revision }
 import ./journal { Journal }
 import ./node { Key }

@@ -3,7 +3,6 @@ import random
 import system { FakeDisk }
 import ./page { page_size }
 import ./geometry { Bounds }
-import ./history { Direction }
 import ./samples { Corner, block, box_between }
 
 with Fs, Disk, FileInfo, FileControl = FakeDisk.new()

@@ -47,5 +47,14 @@ fn mismatch(id: Id) -> DamagedHistory {
   DamagedHistory { problem: "object {id} isn't as the steps expect" }
 }
 
+// Fails unless every done step could be undone, and every undone step redone.
+pub fn Store.check_history(take self) {
+  history = @history()
+  for direction in Direction.all {
+    trip = history.longest_trip(direction) else return
+    for id, change in @net_effect(trip) { _ = @find_as_expected(id, change.before) }
+  }
+}
+
 // This never reads the history, so it works however damaged that is.
 pub fn Store.forget(take self) -> Commit { (take @pages).commit(Revision { history: History {} }) }
