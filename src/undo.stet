@@ -48,11 +48,30 @@ fn mismatch(id: Id) -> DamagedHistory {
 }
 
 // Fails unless every done step could be undone, and every undone step redone.
-pub fn Store.check_history(take self) {
+pub fn Store.check_history(self) {
   history = @history()
   for direction in Direction.all {
     trip = history.longest_trip(direction) else return
-    for id, change in @net_effect(trip) { _ = @find_as_expected(id, change.before) }
+    if not trip.steps.is_empty() { @check_start_of(@net_effect(trip)) }
+  }
+}
+
+// The steps often cover the whole map, and then one scan is far quicker than looking each object
+// up.
+fn Store.check_start_of(self, take net: NetEffect) {
+  octree.scan(
+    @pages,
+    (_, _) => true,
+    (key, value) => {
+      object = decode_object(key, value)
+      if net.swap_remove(object.id) is some(change) and change.before != object.bounds {
+        fail mismatch(object.id)
+      }
+    },
+  )
+
+  for absent_id, change in net {
+    if change.before is not none { fail mismatch(absent_id) }
   }
 }
 
