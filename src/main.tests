@@ -550,15 +550,17 @@ test "two commands at once act as if one ran after the other" (
   first: Concurrent,
   second: Concurrent,
 ) with scenarios {
-  with_road(
-    () => check_concurrent(
+  with_road(() => {
+    _ = output_of("move map 0 --by 0,1,0")
+    _ = output_of("undo map")
+    check_concurrent(
       first.arguments,
       second.arguments,
       reads: state,
       first_input: first.input,
       second_input: second.input,
     )
-  )
+  })
 }
 
 // The journal of these signs takes just over 6 pages, and they add 2 to the page file.
@@ -825,5 +827,37 @@ test "a backup has its history, and hides later steps when it's copied back" wit
     _ = output_of("add map", signs(9, 1, 0))
     expect read_file_bytes("map/history.3.step") is none
     expect output_of("undo map") == "undid 2 add 1\n"
+  })
+}
+
+test "the store keeps 100 steps, and all of them can be undone" with scenarios {
+  with_village(() => {
+    for _ in 0..101 { _ = output_of("move map 1 --by 1,0,0") }
+    steps = List.filled_by(100, at => "{at + 3} move 1")
+    expect output_of("history map") == steps.map(step => "{step} done\n").join("")
+    expect read_file_bytes("map/history.2.step") is none
+    expect run_command("undo map --through 2") == failure(1, "there's no step 2 in the history")
+    expect output_of("undo map --through 3")
+      == steps.reversed().map(step => "undid {step}\n").join("")
+    expect output_of("list map").starts_with("1 11,0,4 11.2,2.5,5\n")
+    expect run_command("undo map") == failure(1, "there's nothing to undo")
+  })
+}
+
+test "however little room is left, history says whether a command happened" with scenarios {
+  command = each("move map 1 --by 1,0,0", "undo map --through 2", "redo map", "forget map")
+  with_four_steps(() => {
+    _ = output_of("undo map")
+    (objects, steps) = (output_of("list map"), output_of("history map"))
+    room = each(0..10) * page.page_size / 2
+    scenarios.main_host().edit_disk(disk => disk.free_bytes = room)
+    exit_code = run_command(command).exit_code
+    seen = state.map(query => output_of(query))
+    expect exit_code == if output_of("history map") == steps { 4 } else { 0 }
+    expect (output_of("list map") == objects) == (exit_code == 4 or command == "forget map")
+
+    scenarios.main_host().edit_disk(disk => disk.free_bytes = 1 << 20)
+    _ = output_of("add map")
+    expect read_file_bytes("map/journal") is none and state.map(query => output_of(query)) == seen
   })
 }

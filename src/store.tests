@@ -321,6 +321,23 @@ test "undoing or redoing a nudge changes one page" {
   }
 }
 
+// Returns how many times a nudge, its undo and its redo read from the disk and change it.
+fn cost_of_nudge() -> (Int, Int) {
+  (reads, changes) = (Disk.read_at.calls.size + Fs.read.calls.size, Disk.changes_tried)
+  _ = writer().shift([100], point(1, 0, 0))
+  number = reader().history().steps.size
+  for direction in Direction.all { _ = travel(direction, number) }
+  (Disk.read_at.calls.size + Fs.read.calls.size - reads, Disk.changes_tried - changes)
+}
+
+test "a nudge costs the same beside large steps as beside none" {
+  start_with(road(5000, 7))
+  _ = writer().shift(List.filled_by(5000, at => u64(at)), point(1, 0, 0))
+  with_large_steps = cost_of_nudge()
+  _ = writer().forget()
+  expect cost_of_nudge() == with_large_steps
+}
+
 test "an object keeps its cube if its final box fits, wherever the steps took it" {
   start_with([Object { id: 1, bounds: block(0, 0, 0, 400) }])
   _ = writer().place([sign(1, 0)])

@@ -51,3 +51,17 @@ cmp objects listed
 "$PROGRAM" remove map --stdin < objects
 "$PROGRAM" check map > said
 expect_start "objects: 0$"
+
+"$PROGRAM" undo map > said
+expect_start "undid 6 remove 500000$"
+"$PROGRAM" undo map --through 4
+"$PROGRAM" check map
+"$PROGRAM" undo map --through 2
+"$PROGRAM" list map > listed
+cmp objects listed
+"$PROGRAM" redo map --through 6
+"$PROGRAM" check map > said
+expect_start "objects: 0$"
+
+"$PROGRAM" forget map
+[ "$(cat map/history.* | wc -c)" -eq 4096 ]
