@@ -39,16 +39,31 @@ pub fn Revision.added_step(self) -> Step? {
 
 // Makes the files durably hold the revision. This can be interrupted and repeated.
 pub fn Revision.apply(self, folder: Path) {
-  // These go first, to make room on a full disk. Saving the index then syncs the folder.
+  claim before io.save(_, _, durable) { durable }
+  claim if succeeds { io.save(_, index_image(@history), _) returned _ }
+  claim if succeeds and @added_step() is not none { io.save(_, @records, _) returned _ }
+
+  // No kept step loses its file.
+  claim never uses io.remove except [remove_step]
+  claim before remove_step(_, number) {
+    every step in @history.steps { step.number != number }
+  }
+
+  // These go first, to make room on a full disk.
   for number in steps_on_disk(folder) {
-    if not @history.steps.any(step => step.number == number) {
-      io.remove(step_path(folder, number), durable: false)
-    }
+    if not @history.steps.any(step => step.number == number) { remove_step(folder, number) }
   }
 
   if @added_step() is some(added) { io.save(step_path(folder, added.number), @records) }
 
-  io.save(index_path(folder), Page { kind: :history, body: bytes.encode(@history) }.image(0))
+  io.save(index_path(folder), index_image(@history))
+}
+
+// Saving the index syncs the folder afterward.
+fn remove_step(folder: Path, number: Int) { io.remove(step_path(folder, number), durable: false) }
+
+fn index_image(history: History) -> List<u8> {
+  Page { kind: :history, body: bytes.encode(history) }.image(0)
 }
 
 pub fn read_index(folder: Path) -> History {
@@ -75,6 +90,8 @@ pub fn read_step(folder: Path, step: Step) -> List<Alteration> {
 }
 
 pub fn decode_step(step: Step, records: [u8]) -> List<Alteration> {
+  claim if succeeds { crc.crc64(0, records) == step.checksum }
+
   if checksum_of(records) != step.checksum { fail damaged_step(step, "is corrupt") }
   alteration.decode(records) else fail damaged_step(step, "is corrupt")
 }

@@ -95,6 +95,9 @@ claim never uses files except [
   Pager.commit,
 ]
 
+// Once a store is made, its history changes only by way of a journal.
+claim never uses history_files.Revision.apply except [pager.create, pager.finish]
+
 // A record only gets into a tree through these, so no box goes around the rules for filing it.
 claim never uses btree.Tree.put except [store.Store.file, store.Store.index]
 

@@ -124,13 +124,18 @@ fn recover(folder: Path, file: io.File, interrupted: Journal) {
 
 fn finish(folder: Path, file: io.File, change: Journal) {
   claim before io.remove(_, _) { Journal.apply(change, _) returned _ }
+  claim never uses io.remove except [Revision.apply, remove_journal]
+  claim before remove_journal(_) {
+    if change.revision is some(revision) { Revision.apply(revision, _) returned _ }
+  }
 
   change.apply(file)
   if change.revision is some(revision) { revision.apply(folder) }
-
-  // If a power cut brings the journal back, it's just applied again.
-  io.remove(journal_path(folder), durable: false)
+  remove_journal(folder)
 }
+
+// If a power cut brings the journal back, it's just applied again.
+fn remove_journal(folder: Path) { io.remove(journal_path(folder), durable: false) }
 
 fn read_page(file: io.File, number: PageNumber) -> Page {
   image = file.read_exact(number * page_size, page_size)
@@ -301,6 +306,10 @@ pub fn Pager.commit(take self, take revision: Revision? = none) -> Commit {
   claim before Journal.save(saved, _) {
     every number in old @changed { number == 0 or has_page(saved.pages, number, old @cache) }
   }
+
+  // The history's change is in that same journal.
+  claim if succeeds and old revision is not none { Journal.save returned _ }
+  claim before Journal.save(saved, _) { saved.revision == old revision }
 
   // It also says what each page that it overwrites was before.
   claim before Journal.save(saved, _) {
