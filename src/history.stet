@@ -14,7 +14,25 @@ pub data History { steps: List<Step> = [], done_count: Size = 0 } where done_cou
 
 pub History is Bytes { is_saved = true }
 
+spec fn History.is_in_order(self) -> Bool {
+  every later in 0..@steps.size {
+    every earlier in 0..later { @steps[earlier].number < @steps[later].number }
+  }
+}
+
 pub fn History.with_step(self, action: Action, count: Size, checksum: u64) -> History {
+  claim result.done_count == result.steps.size and result.steps.size == min(@done_count + 1, 100)
+  claim every back in 1..result.steps.size {
+    result.steps[result.steps.size - 1 - back] == @steps[@done_count - back]
+  }
+
+  // The new step never takes the number of an undone step that it drops.
+  claim if @is_in_order() {
+    result.is_in_order()
+      and result.steps.last() is some(added)
+      and every step in @steps { step.number < added.number }
+  }
+
   // Only a newer step can drop the newest, so no higher number has been used.
   number = (@steps.last()?.number else 0) + 1
   steps =
@@ -48,6 +66,28 @@ pub fn History.longest_trip(self, direction: Direction) -> Trip? {
 
 // Returns none if no kept step has that number.
 pub fn History.trip_through(self, direction: Direction, number: Int) -> Trip? {
+  claim (result is not none) == @steps.any(step => step.number == number)
+
+  // It covers just the steps as far as that one whose state has to change, and changes just those.
+  claim if @is_in_order() and result is some(trip) {
+    trip.history.steps == @steps and every at, step in @steps {
+      was_done = at < @done_count
+      is_covered = match direction {
+        :undo => was_done and step.number >= number
+        :redo => not was_done and step.number <= number
+      }
+
+      trip.steps.has(step) == is_covered
+        and (at < trip.history.done_count) == (was_done != is_covered)
+    }
+  }
+
+  claim if @is_in_order() and result is some(trip) {
+    every at in 1..trip.steps.size {
+      (trip.steps[at - 1].number < trip.steps[at].number) == (direction == :redo)
+    }
+  }
+
   @trip_over(direction, try @steps.find_where(step => step.number == number))
 }
 
