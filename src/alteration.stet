@@ -17,8 +17,23 @@ pub fn Alteration.directed(self, direction: Direction) -> Alteration {
 // What a run of alterations comes to, as one for each object.
 pub type NetEffect = Map<Id, Alteration>
 
+// Whether the run takes an object from one box to another.
+pub spec fn leads(net: NetEffect, id: Id, from: MapBounds?, to: MapBounds?) -> Bool {
+  if net.get(id) is some(change) {
+    change.before == from and change.after == to
+  } else {
+    from == to
+  }
+}
+
 // Adds an alteration to the run. Returns false if it doesn't start where the run left its object.
 pub fn chain(edit net: NetEffect, next: Alteration) -> Bool {
+  claim result == not ((old net).get(next.id) is some(earlier) and earlier.after != next.before)
+  claim every other: Id { other == next.id or net.get(other) == (old net).get(other) }
+  claim every start: MapBounds? {
+    if leads(old net, next.id, start, next.before) { leads(net, next.id, start, next.after) }
+  }
+
   edit so_far = net.get_or_insert(next.id, Alteration { ..next, after: next.before })
   if so_far.after != next.before { return false }
 
@@ -46,6 +61,8 @@ fn unpack(packed: PackedBox) -> MapBounds? {
 }
 
 fn Alteration.record(self) -> Record {
+  claim result.alteration() == self
+
   Record { id: @id, before: @before.map(pack), after: @after.map(pack) }
 }
 
@@ -64,6 +81,8 @@ pub fn Draft.new() -> Draft { Draft { count: 0, records: [] } }
 
 // An object that ends as it began isn't part of the step.
 pub fn Draft.note(edit self, alteration: Alteration) {
+  claim @count == old @count + Int(alteration.before != alteration.after)
+
   if alteration.before == alteration.after { return }
 
   bytes.encode_to(alteration.record(), edit @records)

@@ -6,7 +6,7 @@
 part undo, proofs/store
 
 import bytes { Bytes }
-import ./alteration { Alteration, Draft, NetEffect }
+import ./alteration { Alteration, Draft, NetEffect, leads }
 import ./btree { Tree }
 import ./cubes { Cube, CubeNumber }
 import ./geometry { MapBounds, Point, point }
@@ -158,8 +158,22 @@ fn in_id_order(objects: [Object]) -> List<Object> {
 
 pub fn Store.history(self) -> History { @pages.history() }
 
+spec fn was_noted(id: Id, before: MapBounds?, after: MapBounds?) -> Bool {
+  Draft.note(_, Alteration { id, before, after }) returned _
+}
+
+spec fn moves_were_noted() -> Bool {
+  every Store.move(_, filed, bounds) returned _ {
+    was_noted(filed.object.id, filed.object.bounds, bounds)
+  }
+}
+
 // Commits a command's change, which is a step if it altered anything.
 fn Store.commit(take self, action: Action, take draft: Draft) -> Commit {
+  claim before Pager.commit(_, revision) {
+    if revision is some(added) { added.records == old draft.records } else { old draft.count == 0 }
+  }
+
   if draft.count == 0 { return (take @pages).commit() }
 
   revision = Revision.adding(@history(), action, draft)
@@ -171,6 +185,10 @@ pub fn Store.add(take self, objects: [Object]) -> Commit {
   claim before Pager.commit(_) { not Pager.commit called }
   claim if succeeds { Pager.commit returned _ }
   claim if fails and not (fails pager.Unconfirmed) { Journal.save never called }
+
+  claim before Pager.commit(_) {
+    every object in objects { was_noted(object.id, none, object.bounds) }
+  }
 
   @insert(objects)
   var draft = Draft()
@@ -223,6 +241,8 @@ pub fn Store.shift(take self, ids: [Id], offset: Point) -> Moves {
     every id in ids { was_shifted(id, offset) }
   }
 
+  claim before Pager.commit(_) { moves_were_noted() }
+
   selected = selection(ids)
   var refiled = 0, draft = Draft()
   for done, id in selected {
@@ -248,6 +268,8 @@ pub fn Store.place(take self, objects: [Object]) -> Moves {
   claim before Pager.commit(_) {
     every object in objects { was_placed(object) }
   }
+
+  claim before Pager.commit(_) { moves_were_noted() }
 
   var refiled = 0, draft = Draft()
   sorted = in_id_order(objects)
@@ -296,6 +318,12 @@ fn Store.move(edit self, filed: Filed, bounds: MapBounds) -> Bool {
 pub data Removal { objects: Int, commit: Commit }
 
 pub fn Store.remove(take self, ids: [Id]) -> Removal {
+  claim before Pager.commit(_) {
+    every Store.delete(_, filed) returned _ {
+      was_noted(filed.object.id, filed.object.bounds, none)
+    }
+  }
+
   selected = selection(ids)
   var draft = Draft()
   for id in selected {
