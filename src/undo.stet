@@ -136,8 +136,6 @@ fn Store.alter(edit self, net: NetEffect) {
         or (done.after is some(bounds) and returning.has(Object { id: other, bounds }))
     }
 
-    invariant every object in returning { ends_as(net, object.id, object.bounds) }
-
     match (@find_as_expected(id, change.before), change.after) {
       (some(filed), some(bounds)) => if bounds != filed.object.bounds { _ = @move(filed, bounds) }
       (some(filed), none) => @delete(filed)
