@@ -166,8 +166,7 @@ pub fn Store.check_history(self) {
   }
 }
 
-// The steps often cover the whole map, and then one scan is far quicker than looking each object
-// up.
+// The steps often cover the whole map, and then a scan is far quicker than a lookup for each.
 fn Store.check_start_of(self, take net: NetEffect) {
   octree.scan(
     @pages,
