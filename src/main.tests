@@ -550,6 +550,7 @@ test "two commands at once act as if one ran after the other" (
   first: Concurrent,
   second: Concurrent,
 ) with scenarios {
+  set_time_limit(300s)
   with_road(() => {
     _ = output_of("move map 0 --by 0,1,0")
     _ = output_of("undo map")
