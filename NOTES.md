@@ -1,9 +1,10 @@
 # Notes
 
 ## Open questions about the spec
-- Should `check` compare the steps with the objects? The ticket asks that only of undo and redo. Here
-  it does, so that it never passes a history that they would refuse. It therefore exits with 3, until
-  `forget`, if only `pages` was restored from a backup, or an earlier build changed a step's object.
+- What should `forget --through N` do if step N is undone, and isn't the newest? The ticket drops it
+  and keeps the later steps. But those were made on top of it, so redoing one would then break rule 9,
+  or be refused as damage. Here it exits with 1 and changes nothing. The other way to keep rule 9 is
+  to drop the later steps too, which loses steps that nobody asked to forget.
 
 ## Rules that must always hold
 1. An object always lies wholly inside its cube's loose bounds.
@@ -27,6 +28,9 @@
     not at all. An undo or a redo is one change, however many steps it covers.
 11. Damaged history is never applied, and doesn't stop `list`, `show`, `view` or `ray`. Steps count as
     damaged if one of their objects isn't as they expect.
+12. Forgetting steps never changes an object, or the cube that it's filed in.
+13. After a kill, a power cut or a full disk, either all the steps that a `forget` was asked to drop
+    are gone, or none is.
 
 ## Other rules
 - An object is an id and a box. Models and other properties are left to the editor.
@@ -63,9 +67,16 @@
   history that's left in a folder with no page file.
 - Each `add`, `move`, `place` or `remove` that alters an object is a step, and counts just the objects
   that it altered. One that alters nothing leaves the history alone, and works even if that's damaged.
-- Steps are numbered from 1, and only `forget` lets a number be used again. A new step drops the
-  undone ones, and then the oldest if there are over 100.
+- Steps are numbered from 1, and only forgetting all of them lets a number be used again. A new step
+  drops the undone ones, and then the oldest if there are over 100.
+- `forget --through N` drops the kept steps numbered N or lower, and frees their disk space. The later
+  ones keep their numbers, counts and states. Through the newest step, done or undone, it's a plain
+  `forget`. It exits with 1 if N isn't kept, or is any other undone step (see the open question).
 - A store from an earlier build has an empty history.
 - The N of `--through` is any run of digits, so 0 or a huge number exits with 1, and -1 with 2.
-- `history` and a new step need only the list of steps. An undo or a redo also needs the steps that it
-  covers. A missing file is damage too.
+- `history`, a new step and `forget --through` need only the list of steps. An undo or a redo also
+  needs the steps that it covers. A missing file is damage too.
+- `forget --through` takes no more memory for large steps than for small ones. But like any change, it
+  first finishes one that's pending, and holds that one's journal in memory to do so.
+- `check` compares the steps with the objects, so it never passes a history that an undo or a redo
+  would refuse.
