@@ -1,4 +1,4 @@
-// The list of kept steps, and the rules for adding to it and moving through it.
+// The list of kept steps, and the rules for adding to it, cutting it short and moving through it.
 import bytes { Bytes }
 
 const max_steps = 100
@@ -38,6 +38,18 @@ pub fn History.with_step(self, action: Action, count: Size, checksum: u64) -> Hi
   steps =
     @steps[..@done_count].last_items(max_steps - 1) + [Step { number, action, count, checksum }]
   History { done_count: steps.size, steps }
+}
+
+// The step is undone, and the later ones were made on top of it.
+pub data NeededForRedo { number: Int }
+
+// Returns what's left after forgetting as far as that step, or none if no kept step has its number.
+pub fn History.without_steps_through(self, number: Int) -> History? {
+  dropped = (try @steps.find_where(step => step.number == number)) + 1
+  if dropped == @steps.size { return History {} }
+  if dropped > @done_count { fail NeededForRedo { number } }
+
+  History { steps: @steps[dropped..], done_count: @done_count - dropped }
 }
 
 pub table Direction | past_tense: Str {

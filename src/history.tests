@@ -40,3 +40,26 @@ test "the oldest step is dropped only when there would be 101" {
   undone = (try of_length(100).next_trip(:undo)).history
   expect numbers(undone.with_step(:add, 1, 0).steps) == List.filled_by(99, at => at + 1) + [101]
 }
+
+// Steps 1 and 2 are done, and 4 and 5 are undone.
+fn with_gap() -> History {
+  steps = [1, 2, 4, 5].map(number => Step { number, action: :move, count: number, checksum: 0 })
+  History { steps, done_count: 2 }
+}
+
+test "forgetting through a done step keeps the later ones, and their numbering goes on" {
+  dropped = each(1, 2)
+  rest = try with_gap().without_steps_through(dropped)
+  expect rest.steps == with_gap().steps[dropped..] and rest.done_count == 2 - dropped
+  expect rest.with_step(:add, 1, 0).steps.last()?.number == 6
+}
+
+test "forgetting through the newest step leaves nothing, whether it's done or undone" {
+  expect each(of_length(5), with_gap()).without_steps_through(5) == History {}
+}
+
+test "there's no forgetting through a step that isn't kept, or one that a redo needs" {
+  expect History {}.without_steps_through(1) is none
+  expect with_gap().without_steps_through(each(0, 3, 6)) is none
+  expect with_gap().without_steps_through(4) fails NeededForRedo { number: 4 }
+}
