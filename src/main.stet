@@ -7,7 +7,7 @@ import io
 import system
 import ./btree
 import ./camera
-import ./history { Direction, History, Step, Trip }
+import ./history { Direction, History, NeededForRedo, Step, Trip }
 import ./history_files { DamagedHistory }
 import ./journal { ForeignJournal, Journal }
 import ./notation { Mistake, Triple, WholeNumber }
@@ -26,7 +26,7 @@ type Command =
   | remove(map: cli.File, ids: List<Id>, Selection)  // remove a group
   | undo(map: cli.File, Extent)  // reverse the latest step that's done
   | redo(map: cli.File, Extent)  // repeat the earliest step that's undone
-  | forget(map: cli.File)  // drop the whole history, and leave the objects alone
+  | forget(map: cli.File, Cutoff)  // drop the history or its old steps, and leave the objects alone
   | show(map: cli.File, id: Id)  // print an object, and where it's filed
   | list(map: cli.File)  // print every object
   | view(map: cli.File, View)  // print the objects in a camera's view
@@ -45,6 +45,10 @@ data Selection {
 
 data Extent {
   through: WholeNumber?,  // go as far as step N, and include it
+}
+
+data Cutoff {
+  through: WholeNumber?,  // drop only the steps up to and including N, which is done or the newest
 }
 
 data Aim {
@@ -80,6 +84,7 @@ View is cli.Cli {
 Aim is cli.Cli { from as "--from X,Y,Z", toward as "--toward X,Y,Z" }
 Shift is cli.Cli { by as "--by X,Y,Z" }
 Extent is cli.Cli { through as "--through N" }
+Cutoff is cli.Cli { through as "--through N" }
 
 // However large its group, a command commits at most once, so a kill can't split the group.
 claim before Pager.commit(_) { not Pager.commit called }
@@ -113,7 +118,7 @@ spec fn Command.changes_objects(self) -> Bool {
 }
 
 spec fn Command.changes_store(self) -> Bool {
-  @changes_objects() or self is :undo(..) | :redo(..) | :forget(_)
+  @changes_objects() or self is :undo(..) | :redo(..) | :forget(..)
 }
 
 // What a command has to say, once it has let go of the store.
@@ -130,7 +135,7 @@ type Outcome =
 
 data BadLine { number: Int, mistake: Mistake }
 data NoSelection {}
-type NoTrip = at_end(Direction) | not_kept(WholeNumber)
+type NoStep = at_end(Direction) | not_kept(WholeNumber)
 
 fn for_each_line(handle: fn([u8]) fails Mistake) {
   var number = 0
@@ -257,10 +262,10 @@ fn check(map: Path) -> store.Census {
 
 fn choose_trip(history: History, direction: Direction, extent: Extent) -> Trip {
   match extent.through {
-    none => history.next_trip(direction) else fail NoTrip.at_end(direction)
+    none => history.next_trip(direction) else fail NoStep.at_end(direction)
     some(last) => {
-      number = last.digits.to_int() else fail NoTrip.not_kept(last)
-      history.trip_through(direction, number) else fail NoTrip.not_kept(last)
+      number = last.digits.to_int() else fail NoStep.not_kept(last)
+      history.trip_through(direction, number) else fail NoStep.not_kept(last)
     }
   }
 }
@@ -270,6 +275,21 @@ fn travel(map: Path, direction: Direction, extent: Extent) -> Outcome {
   trip = choose_trip(opened.history(), direction, extent)
   commit = opened.travel(trip)
   :traveled(trip, commit)
+}
+
+fn steps_left(history: History, last: WholeNumber) -> History {
+  number = last.digits.to_int() else fail NoStep.not_kept(last)
+  history.without_steps_through(number) else fail NoStep.not_kept(last)
+}
+
+fn forget(map: Path, cutoff: Cutoff) -> Commit {
+  opened = store.open(map, :writing)
+  kept = match cutoff.through {
+    none => History {}  // This never reads the history, so it works however damaged that is.
+    some(last) => steps_left(opened.history(), last)
+  }
+
+  opened.forget_all_but(kept)
 }
 
 fn moved(moves: Moves) -> Outcome {
@@ -316,7 +336,7 @@ fn run(command: Command) -> Outcome {
     }
     :undo(map, extent) => travel(map.path(), :undo, extent)
     :redo(map, extent) => travel(map.path(), :redo, extent)
-    :forget(map) => :forgot(store.open(map.path(), :writing).forget())
+    :forget(map, cutoff) => :forgot(forget(map.path(), cutoff))
     :show(map, id) => :shown(locate(map.path(), id))
     :list(map) => :found(store.open(map.path(), :reading).all())
     :view(map, view) => :found(store.open(map.path(), :reading).find(view.camera().region()))
@@ -338,7 +358,18 @@ fn refusal_text(refusal: Refusal) -> Text {
 const foreign_journal_text =
   "the journal doesn't belong to this page file, so move the journal away if a backup was restored"
 
-const forget_advice = "Use `scenery forget` to drop the history and keep the objects"
+fn needed_text(number: Int) -> Text {
+  "step {number} is undone, and the later steps can't be redone without it. "
+    + "Redo it first, or forget through a step that's done, or through the newest"
+}
+
+fn forget_advice(command: Command) -> Str {
+  if command is :forget(..) {
+    "Use plain `scenery forget`, without --through, to drop the whole history and keep the objects"
+  } else {
+    "Use `scenery forget` to drop the history and keep the objects"
+  }
+}
 
 fn report(exit_code: u8, message: Str) -> u8 {
   io.report(exit_code, "scenery: {system.unquoted_line(message)}")
@@ -350,12 +381,13 @@ fn main() -> u8 {
     return match failure {
       Refusal(refusal) => report(1, refusal_text(refusal))
       BadLine(line) => report(1, "line {line.number}: {line.mistake.message}")
-      NoTrip(:at_end(direction)) => report(1, "there's nothing to {direction.name}")
-      NoTrip(:not_kept(number)) => report(1, "there's no step {number} in the history")
+      NoStep(:at_end(direction)) => report(1, "there's nothing to {direction.name}")
+      NoStep(:not_kept(number)) => report(1, "there's no step {number} in the history")
+      NeededForRedo(step) => report(1, needed_text(step.number))
       NoSelection(_) => report(2, "name the objects by their ids, or pass --stdin")
       Damaged(damage) => report(3, "the store is damaged: {damage.problem}")
       DamagedHistory(damage) =>
-        report(3, "the history is damaged: {damage.problem}. {forget_advice}")
+        report(3, "the history is damaged: {damage.problem}. {forget_advice(command)}")
       ForeignJournal(_) => report(3, foreign_journal_text)
       io.Error(cause) => report(3, "{cause}")
       Unconfirmed(save) =>

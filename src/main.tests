@@ -862,3 +862,137 @@ test "however little room is left, history says whether a command happened" with
     expect read_file_bytes("map/journal") is none and state.map(query => output_of(query)) == seen
   })
 }
+
+// Leaves steps 1 and 2 done, and step 5 undone.
+fn with_gap_in_steps(scene: fn()) {
+  with_four_steps(() => {
+    _ = output_of("undo map --through 3")
+    _ = output_of("place map", "1 0,0,1 1,1,2\n5 20,0,3 21,1,4\n")
+    expect output_of("undo map") == "undid 5 place 1\n"
+    scene()
+  })
+}
+
+// Returns every file that a store with at most six steps can have.
+fn saved_files() -> List<List<u8>?> {
+  names = List.filled_by(6, at => "history.{at + 1}.step") + ["history.index", "journal", "pages"]
+  names.map(name => read_file_bytes("map/{name}"))
+}
+
+fn steps_with_files() -> List<Int> {
+  List.filled_by(6, at => at + 1).filter(n => read_file_bytes("map/history.{n}.step") is not none)
+}
+
+test "the old steps are forgotten, and through the newest the numbers start again" with scenarios {
+  with_gap_in_steps(() => {
+    expect run_command("forget map --through 3") == failure(1, "there's no step 3 in the history")
+    expect output_of("forget map --through 2") == ""
+    expect output_of("history map") == "5 place 1 undone\n"
+    expect output_of("redo map") == "redid 5 place 1\n"
+    expect output_of("forget map --through 5") == ""
+    expect output_of("remove map 6") == "removed 1, changed 2 pages\n"
+    expect output_of("history map") == "1 remove 1 done\n"
+  })
+}
+
+test "forgetting old steps frees their files, and leaves the pages and the later steps alone"
+    with scenarios {
+  with_four_steps(() => {
+    latest = output_of("list map")
+    _ = output_of("undo map --through 3")
+    earliest = output_of("list map")
+    _ = output_of("redo map")
+    before = saved_pages()
+
+    expect output_of("forget map --through 2") == ""
+    expect saved_pages() == before and steps_with_files() == [3, 4]
+    expect output_of("history map") == "3 move 2 done\n4 remove 2 undone\n"
+    expect output_of("undo map") == "undid 3 move 2\n" and output_of("list map") == earliest
+    expect run_command("undo map") == failure(1, "there's nothing to undo")
+    expect output_of("redo map --through 4") == "redid 3 move 2\nredid 4 remove 2\n"
+    expect output_of("list map") == latest
+    _ = output_of("remove map 1")
+    expect output_of("history map") == "3 move 2 done\n4 remove 2 done\n5 remove 1 done\n"
+  })
+}
+
+test "forgetting through the newest step is a plain forget, even if it's undone" with scenarios {
+  with_four_steps(() => {
+    _ = output_of("undo map --through 3")
+    expect output_of("forget map --through 4") == ""
+    forgotten = saved_files()
+    _ = output_of("forget map")
+    expect saved_files() == forgotten and steps_with_files() == []
+  })
+}
+
+test "forget needs a kept step, and a whole number" with scenarios {
+  with_gap_in_steps(() => {
+    _ = output_of("forget map --through 1")
+    before = saved_files()
+    for number in ["0", "1", "4", "6", "99999999999999999999999"] {
+      expect run_command("forget map --through {number}")
+        == failure(1, "there's no step {number} in the history")
+    }
+
+    for option in ["", "=", "=-1", "=1.5", "=2e0", "=two"] {
+      expect run_command("forget map --through{option}").exit_code == 2
+    }
+
+    expect saved_files() == before
+  })
+}
+
+// Step 4 alters other objects than step 3 does, so a redo couldn't tell that 3 had been skipped.
+test "an undone step isn't forgotten while a later one could be redone" with scenarios {
+  with_four_steps(() => {
+    _ = output_of("undo map --through 3")
+    before = saved_files()
+    expect run_command("forget map --through 3") == failure(
+      1,
+      "step 3 is undone, and the later steps can't be redone without it. "
+        + "Redo it first, or forget through a step that's done, or through the newest",
+    )
+    expect saved_files() == before
+
+    _ = output_of("redo map")
+    _ = output_of("forget map --through 3")
+    expect output_of("history map") == "4 remove 2 undone\n"
+  })
+}
+
+test "old steps are forgotten whichever step is damaged or missing" with scenarios {
+  with_four_steps(() => {
+    number = each(1..=4)
+    (path, problem) = ("map/history.{number}.step", each("corrupt", "missing"))
+    if problem == "corrupt" { write_file(path, "rubbish") } else { scenarios.remove_file(path) }
+
+    expect output_of("forget map --through 2") == ""
+    expect output_of("history map") == "3 move 2 done\n4 remove 2 done\n"
+    if number <= 2 {
+      expect output_of("check map").starts_with("objects: 4\n") and steps_with_files() == [3, 4]
+    } else {
+      expect run_command("check map") == history_damage("step {number} is {problem}")
+    }
+  })
+}
+
+test "with a damaged list of steps, only a plain forget works" with scenarios {
+  with_four_steps(() => {
+    (path, problem) = ("map/history.index", each("corrupt", "missing"))
+    if problem == "corrupt" { write_file(path, "rubbish") } else { scenarios.remove_file(path) }
+
+    before = saved_files()
+    expect run_command("forget map --through 2") == failure(
+      3,
+      "the history is damaged: the list of steps is {problem}. Use plain `scenery forget`, "
+        + "without --through, to drop the whole history and keep the objects",
+    )
+    expect saved_files() == before
+    expect output_of("forget map") == "" and output_of("history map") == ""
+  })
+}
+
+test "forget's help describes --through" with scenarios {
+  with_village(() => { expect output_of("forget --help").contains("--through N") })
+}

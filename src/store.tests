@@ -334,7 +334,7 @@ test "a nudge costs the same beside large steps as beside none" {
   start_with(road(5000, 7))
   _ = writer().shift(List.filled_by(5000, at => u64(at)), point(1, 0, 0))
   with_large_steps = cost_of_nudge()
-  _ = writer().forget()
+  _ = writer().forget_all_but(History {})
   expect cost_of_nudge() == with_large_steps
 }
 

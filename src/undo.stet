@@ -184,5 +184,7 @@ fn Store.check_start_of(self, take net: NetEffect) {
   }
 }
 
-// This never reads the history, so it works however damaged that is.
-pub fn Store.forget(take self) -> Commit { (take @pages).commit(Revision { history: History {} }) }
+// The other steps' files are removed without being read, so their size and damage don't matter.
+pub fn Store.forget_all_but(take self, kept: History) -> Commit {
+  (take @pages).commit(Revision { history: kept })
+}
