@@ -523,6 +523,7 @@ test "no command mixes a restored backup with the journal of later work" with sc
       "undo map",
       "redo map",
       "forget map",
+      "forget map --through 1",
     ] {
       expect run_command(command) == failure(3, foreign_journal)
       expect saved_pages() == backup and read_file_bytes("map/journal") == left
@@ -542,6 +543,7 @@ table Concurrent | arguments: Str                             | input: Str {
   undo           | "undo map"                                 | ""
   redo           | "redo map"                                 | ""
   forget         | "forget map"                               | ""
+  forget_old     | "forget map --through 1"                   | ""
   history        | "history map"                              | ""
   pick           | "ray map --from -5,1,0.5 --toward 0,1,0.5" | ""
 }
@@ -846,7 +848,13 @@ test "the store keeps 100 steps, and all of them can be undone" with scenarios {
 }
 
 test "however little room is left, history says whether a command happened" with scenarios {
-  command = each("move map 1 --by 1,0,0", "undo map --through 2", "redo map", "forget map")
+  command = each(
+    "move map 1 --by 1,0,0",
+    "undo map --through 2",
+    "redo map",
+    "forget map",
+    "forget map --through 2",
+  )
   with_four_steps(() => {
     _ = output_of("undo map")
     (objects, steps) = (output_of("list map"), output_of("history map"))
@@ -855,7 +863,7 @@ test "however little room is left, history says whether a command happened" with
     exit_code = run_command(command).exit_code
     seen = state.map(query => output_of(query))
     expect exit_code == if output_of("history map") == steps { 4 } else { 0 }
-    expect (output_of("list map") == objects) == (exit_code == 4 or command == "forget map")
+    expect (output_of("list map") == objects) == (exit_code == 4 or command.starts_with("forget"))
 
     scenarios.main_host().edit_disk(disk => disk.free_bytes = 1 << 20)
     _ = output_of("add map")
@@ -991,6 +999,38 @@ test "with a damaged list of steps, only a plain forget works" with scenarios {
     expect saved_files() == before
     expect output_of("forget map") == "" and output_of("history map") == ""
   })
+}
+
+test "whatever fails, the old steps are all forgotten or none is" with scenarios {
+  with_four_steps(() => {
+    _ = output_of("undo map")
+    check_all_or_nothing("forget map --through 3", reads: state)
+  })
+}
+
+test "a change that's only in the journal is finished before old steps are forgotten"
+    with scenarios {
+  with_four_steps(() => {
+    leave_journal("remove map 1")
+    objects = output_of("list map")
+    expect output_of("forget map --through 4") == "" and steps_with_files() == [5]
+    expect output_of("list map") == objects and output_of("undo map") == "undid 5 remove 1\n"
+  })
+}
+
+test "steps that are forgotten only in the journal are gone, and the next change frees them"
+    with scenarios {
+  with_four_steps(() => {
+    leave_journal("forget map --through 2")
+    expect output_of("history map") == "3 move 2 done\n4 remove 2 done\n"
+    expect run_command("undo map --through 2") == failure(1, "there's no step 2 in the history")
+    expect steps_with_files() == [3, 4]
+  })
+}
+
+test "forgetting old steps waits its turn beside another command" with scenarios {
+  other = each("remove map 1", "undo map --through 2", "forget map --through 3", "check map")
+  with_four_steps(() => check_concurrent("forget map --through 2", other, reads: state))
 }
 
 test "forget's help describes --through" with scenarios {

@@ -3,6 +3,7 @@ import random
 import system { FakeDisk }
 import ./page { page_size }
 import ./geometry { Bounds }
+import ./history { NeededForRedo }
 import ./samples { Corner, block, box_between }
 
 with Fs, Disk, FileInfo, FileControl = FakeDisk.new()
@@ -248,7 +249,7 @@ test "a store agrees with a plain map" (steps: Steps, numbering: Ids) {
   }
 }
 
-type Event = change(Step) | undo_through(u8) | redo_through(u8)
+type Event = change(Step) | undo_through(u8) | redo_through(u8) | forget_through(u8)
 type Events = List<Event> where it.size <= 16
 
 // The model of a history keeps the whole map from before and after each step.
@@ -258,7 +259,10 @@ fn Snapshots.count(self) -> Int {
   Set.of(@before.keys() + @after.keys()).count(id => @before.get(id) != @after.get(id))
 }
 
-test "undo and redo agree with keeping a copy of every map" (events: Events, numbering: Ids) {
+test "undo, redo and forget agree with keeping a copy of every map" (
+  events: Events,
+  numbering: Ids,
+) {
   start_with([])
   var model: Boxes = Map(), kept = List<Snapshots>(), last_number = 0
   first = Step { action: :add, first: 0, count: 100, scale: 20, seed: 1 }
@@ -274,6 +278,7 @@ test "undo and redo agree with keeping a copy of every map" (events: Events, num
           kept.push(Snapshots { number: last_number, action: step.action, before, after: model })
         }
       }
+      :undo_through(_) | :redo_through(_) | :forget_through(_) if kept.is_empty() => {}
       :undo_through(choice) => {
         number = kept[choice % kept.size].number
         _ = travel(:undo, number)
@@ -294,6 +299,16 @@ test "undo and redo agree with keeping a copy of every map" (events: Events, num
           }
         }
       }
+      :forget_through(choice) => {
+        Snapshots { number, is_done, .. } = kept[choice % kept.size]
+        if is_done or number == last_number {
+          expect pages_changed_by(() => forget_through(number)) == 0
+          kept.retain(entry => entry.number > number)
+          if kept.is_empty() { last_number = 0 }
+        } else {
+          expect forget_through(number) fails NeededForRedo { .. }
+        }
+      }
     }
 
     expect_objects(model, cubes_before)
@@ -311,6 +326,12 @@ fn travel(direction: Direction, number: Int) -> Commit {
   store = writer()
   trip = store.history().trip_through(direction, number) else panic("the test keeps this step")
   store.travel(trip)
+}
+
+fn forget_through(number: Int) {
+  store = writer()
+  kept = store.history().without_steps_through(number) else panic("the test keeps this step")
+  _ = store.forget_all_but(kept)
 }
 
 test "undoing or redoing a nudge changes one page" {

@@ -59,9 +59,14 @@ expect_start "undid 6 remove 500000$"
 "$PROGRAM" undo map --through 2
 "$PROGRAM" list map > listed
 cmp objects listed
+"$PROGRAM" forget map --through 1
 "$PROGRAM" redo map --through 6
 "$PROGRAM" check map > said
 expect_start "objects: 0$"
+
+"$PROGRAM" forget map --through 5
+[ "$(echo map/history.*)" = "map/history.6.step map/history.index" ]
+[ "$("$PROGRAM" history map)" = "6 remove 500000 done" ]
 
 "$PROGRAM" forget map
 [ "$(cat map/history.* | wc -c)" -eq 4096 ]
