@@ -45,6 +45,27 @@ pub data NeededForRedo { number: Int }
 
 // Returns what's left after forgetting as far as that step, or none if no kept step has its number.
 pub fn History.without_steps_through(self, number: Int) -> History? {
+  claim (fails or result is not none) == @steps.any(step => step.number == number)
+
+  // It refuses just an undone step that isn't the newest.
+  claim if @is_in_order() {
+    fails == any at in @done_count..@steps.size - 1 { @steps[at].number == number }
+  }
+
+  // Just the later steps are left, each as it was and in the same state.
+  claim if @is_in_order() and succeeds and result is some(rest) {
+    dropped_count = @steps.size - rest.steps.size
+    dropped_count > 0 and rest.steps == @steps[dropped_count..] and every at, step in @steps {
+      (at < dropped_count) == (step.number <= number)
+        and (at < dropped_count or (at - dropped_count < rest.done_count) == (at < @done_count))
+    }
+  }
+
+  // A redo never skips a step: if any step is left, so is everything that could be redone.
+  claim if succeeds and result is some(rest) and not rest.steps.is_empty() {
+    rest.steps[rest.done_count..] == @steps[@done_count..]
+  }
+
   dropped = (try @steps.find_where(step => step.number == number)) + 1
   if dropped == @steps.size { return History {} }
   if dropped > @done_count { fail NeededForRedo { number } }

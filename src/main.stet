@@ -283,6 +283,22 @@ fn steps_left(history: History, last: WholeNumber) -> History {
 }
 
 fn forget(map: Path, cutoff: Cutoff) -> Commit {
+  // No object or cube changes, since the journal has no page.
+  claim before Journal.save(saved, _) { saved.pages.is_empty() }
+
+  // What's saved is the stored list of steps, less those that were asked for.
+  claim if succeeds { Journal.save returned _ }
+  claim before Journal.save(saved, _) {
+    saved.revision is some(revision) and revision.records.is_empty() and match cutoff.through {
+      none => revision.history == History {}
+      some(last) => any History.without_steps_through(whole, number) returned rest {
+        Pager.history returned whole and last.digits.to_int() == number and rest == revision.history
+      }
+    }
+  }
+
+  claim history_files.read_step never called
+
   opened = store.open(map, :writing)
   kept = match cutoff.through {
     none => History {}  // This never reads the history, so it works however damaged that is.
