@@ -1,0 +1,71 @@
+# Reviews
+
+## 2027-01-07, at e8a73ae
+One bug was found.
+
+### Bug: restoring a backup during a change splits that change between the two folders
+README.md says to restore a backup by moving the old folder away first. Do so while a change runs:
+
+    awk 'BEGIN { for (i = 1; i <= 1000000; i++) print i, i*9 ",0,0", i*9+1 ",1,1" }' > objects
+    scenery init map; scenery add map < objects; cp -r map backup
+    scenery move map --stdin --by 0,0,500 < objects &    # takes about 1.4 s
+    sleep 0.8; mv map old; mv backup map; wait
+
+**The right answer:** the move happens wholly in one folder, objects and history together, or it
+fails and changes nothing. The other folder is untouched (NOTES.md, rules 4, 5 and 10).
+
+**What happened,** with each of the sleeps 0.5, 0.8 and 1: it printed `moved 1000000` and exited
+with 0, with no warning. In `map` nothing had moved, but `history` listed `2 move 1000000 done`. In
+`old` the objects had moved, but there was no such step. `check` and `undo` exited with 3 in both, and
+advised `forget`.
+
+It also showed in these ways:
+- **A group was left half moved,** which SPEC.md rules out. During a move of 999,999 of those objects
+  by 0,0,1, I swapped the folders, and killed it 10 ms after `map/journal` appeared. `list old` showed
+  573,216 moved and 426,783 not, and exited with 0. That folder had no journal.
+- **The backup's own steps were destroyed.** Back up a small store with four steps, and `forget` in
+  the original. Swap the folders half a second into
+  `strace -o /dev/null -e inject=fsync:delay_enter=1s:when=3 scenery move map 1 --by 0,0,1`.
+  The restored backup's history was just `1 move 1 done`, and its steps 2 to 4 had been deleted.
+- **An unrelated map was harmed through a link.** With `cur` a link to a large store A, run
+  `ln -sfn B cur` during a move of `cur`. B, which has three objects, gained the step
+  `5 move 999999 done` and failed `check`. A got no step, and the move exited with 0.
+
+### For the owner to decide
+README.md or NOTES.md names each of these gaps. I tried them, and each could hurt a user.
+1. `forget --through N` exits with 1 if N is undone and isn't the newest, where the ticket drops it.
+   That's the open question in NOTES.md.
+2. A backup that's copied over a killed `forget` loses its history. I backed up steps 1 to 4, made two
+   more, killed `forget --through 5` once it had a journal, and copied the backup's files back.
+   `history` listed only step 6, and the next move deleted steps 1 to 4 with no warning.
+3. A killed nudge is applied to a backup that's copied over the store, if they differ only in other
+   pages, and `check` passes. An earlier build's journal is applied even if its page differs: 48 of a
+   group of 2,000 were left moved, and `check` passed.
+4. An older copy of one page left 48 of a group of 2,000 unmoved in `list`. `check` blamed the history
+   and advised `forget`, which would remove the only evidence.
+5. If a `view` is killed while it's piped into `remove --stdin`, part of it is removed, with exit 0.
+   It was cut only between lines, and 80 tries removed nothing from outside the view.
+6. `forget --through` took 140 MB when a move of a million objects was pending, and otherwise 13 MB.
+   The ticket asks for no more memory for large steps than for small ones.
+7. `init` in a folder with no store deleted my own `history.2024.step`, and replaced my own
+   `history.index`, with no warning. `.step` is also the extension of CAD models.
+
+These aren't named there:
+
+8. With only old step 1 damaged, `check` advises plain `forget`. That drops today's steps too, which
+   is what `--through` was added to avoid.
+9. `forget --through 1 --through 4` takes the last, and so dropped all four steps.
+10. With a journal that's cut short, even `list` and `forget` exit with 3. Neither the message nor
+    README.md says what to do next.
+
+### Tried, with nothing wrong
+- About 43,000 random changes, undos, redos and forgets against a model, with `list`, `history` and
+  `check` after each. About 17,000 had a kill, an I/O error or a full disk set for a random system
+  call. No stray file outlasted the next change. Power cuts weren't tried.
+- 6,000 rays through boxes' corners against exact fractions, and 600 views against clipping each box.
+- Two million identical boxes with ids 2^40 apart, and two million spread over the whole map. No
+  command took over 6 s.
+- Four movers at once, beside `forget --through` and `check`, and queries piped into changes.
+- Each kind of file cut short, an earlier build's store and pending journal, a store inside another,
+  odd folder names, and a linked folder. A file that's a link out of the folder is refused.
+- Odd numbers, ids, lenses and values of N, a byte order mark, CRLF and Unicode spaces.
