@@ -69,3 +69,60 @@ These aren't named there:
 - Each kind of file cut short, an earlier build's store and pending journal, a store inside another,
   odd folder names, and a linked folder. A file that's a link out of the folder is refused.
 - Odd numbers, ids, lenses and values of N, a byte order mark, CRLF and Unicode spaces.
+
+## 2027-01-07, again, at f78a584
+No new bug was found. The code hasn't changed since the review above, so its bug is still open. This
+one looked where that one didn't.
+
+### For the owner to decide
+The numbers go on from the list above. README.md or NOTES.md names the first three gaps.
+
+11. **A saved listing that's cut short can select an object that was never in it.** A last line with
+    no newline is accepted, so the start of an id is read as another id. Below, the view has only ids
+    from 50000 up, but object 5007 is removed too, with exit 0. A `view` that runs out of room for its
+    output leaves such a file, though it exits with 101. Likewise, `place` took `1 0,0,0 10,10,12`
+    without its last digit as a smaller box.
+
+        scenery init map
+        awk 'BEGIN { for (i = 1; i <= 100000; i++) print i, i*9 ",0,0", i*9+1 ",1,1" }' | scenery add map
+        scenery view map --from 450000,0,0 --toward 450001,0,0 --far 400000 | head -c 2048 > saved
+        scenery remove map --stdin < saved
+
+12. A change that has no room to finish can't be taken back. With the page file at a size limit
+    (`ulimit -f`), an `add` succeeded with its warning. Then `undo`, `remove` and `forget` all exited
+    with 3 until the limit was lifted. Queries still worked, and nothing was lost.
+13. A backup with no `history.index` that's copied over the store gets the later steps. After an `add`
+    and a `remove` of object 2, I restored one. `check` passed, and `undo` gave it object 2, which it
+    had never had.
+
+These aren't named there:
+
+14. A command whose output is lost, as with `> /dev/full`, exits with 101. README.md's table has no
+    101, and mentions lost output under 4. A `move` or an `undo` has been made by then.
+15. A copy that's made of hard links (`cp -al map backup`) isn't a backup. A later move in `map` moved
+    the object in `backup` too, and `check backup` blamed the history.
+16. If a file's lines end in CR alone and it starts with a comment, all of it is skipped. `add` prints
+    `added 0`, and exits with 0.
+17. Only the count of pages has a thousands separator, as in `added 2000000, changed 57,747 pages`.
+    That could trip a script that reads the line.
+
+### Tried, with nothing wrong
+- About 46,000 power cuts during 2,900 random commands, some of them killed first. Each was rebuilt
+  from the program's system calls, by dropping or tearing writes and dropping changes of name that
+  hadn't been synced. The objects and the history always agreed, no confirmed change was lost, and
+  the next change worked. No real disk lost power.
+- About 4,400 runs of `move`, `undo`, `forget --through` and `list`, with SIGINT, SIGTERM, SIGHUP or
+  one of six errors at each kind of system call, including the locks and the reading of input. Each
+  happened entirely or not at all, and exit codes 0 and 3 always said which.
+- 26 million objects, with a 3 GB page file, a 2.2 GB step, and a 4.5 GB journal left by a kill. The
+  listing after each undo matched the input. No command took over 49 s or 7 GB.
+- About 3,000 bulk changes, undos and redos against a model, on stores of up to 1.5 million objects
+  that were emptied and refilled in several orders.
+- About 20,000 views of points on and near their sides, against 70-digit arithmetic. These had lenses
+  down to 5e-324, and cameras a millimetre off the vertical or 20,000 km out.
+- Up to 32 movers in a loop, beside queries. Nobody was shut out: the longest command took 6 s, with
+  eight movers of 100,000 objects each.
+- Two million ids on one line, 100,000 on the command line, a 30 MB line, UTF-16, closed and
+  non-blocking streams, and the output of `show`, `history`, `check` and `move` as a selection.
+- Options before the folder's name, `.` and `..` as the store, a file in it whose name isn't UTF-8,
+  README.md's way of freeing a full disk, and its limit of 90 bytes of history for each object.
