@@ -89,6 +89,38 @@ Cutoff is cli.Cli { through as "--through N" }
 // However large its group, a command commits at most once, so a kill can't split the group.
 claim before Pager.commit(_) { not Pager.commit called }
 
+// A path can lead somewhere else each time it's used. So a command opens one folder, once, and
+// reaches every file through that.
+claim before io.Folder.open_to_read(_) { not has_opened_folder() }
+claim before io.Folder.open_to_edit(_) { not has_opened_folder() }
+claim never uses files except [
+  io.make_folders,
+  io.Folder.open_to_read,
+  io.Folder.open_to_edit,
+  io.Folder.lock,
+  io.Folder.exists,
+  io.Folder.stat,
+  io.Folder.list_names,
+  io.Folder.read,
+  io.Folder.save,
+  io.Folder.save_new,
+  io.Folder.save_with,
+  io.Folder.remove,
+  io.Folder.sync,
+  io.Folder.open,
+  io.Folder.open_to_write,
+  io.File.lock,
+  io.File.size,
+  io.File.read_exact,
+  io.File.write_at,
+  io.File.resize,
+  io.File.sync,
+]
+
+spec fn has_opened_folder() -> Bool {
+  io.Folder.open_to_read called or io.Folder.open_to_edit called
+}
+
 // Nothing else writes to a store, apart from making it and finishing a journal that was left.
 claim never uses files except [
   files.read,

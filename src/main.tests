@@ -1,4 +1,6 @@
 // These tests run the real main on a simulated machine.
+import file_details
+import sim
 import server/scenarios {
   CommandResult, check_all_or_nothing, check_concurrent, read_file_bytes, run_command, write_file,
 }
@@ -1035,4 +1037,171 @@ test "forgetting old steps waits its turn beside another command" with scenarios
 
 test "forget's help describes --through" with scenarios {
   with_village(() => { expect output_of("forget --help").contains("--through N") })
+}
+
+// Uses the machine's files, as another program would.
+fn on_disk<T>(action: fn() -> T) -> T { scenarios.main_host().run_function(action) }
+
+fn files_in(folder: Str) -> List<(Text, List<u8>?)> {
+  on_disk(() => io.list_names(system.any_path(folder)))
+    .map(name => (name, read_file_bytes("{folder}/{name}")))
+}
+
+// The ways for a path that led to a/map to lead to b/map.
+table Relocation | path: Str {
+  folder         | "a/map"
+  folder_above   | "a/map"
+  link           | "current"
+  link_target    | "current"
+}
+
+// Doing this twice puts everything back.
+fn Relocation.swap(self) {
+  (one, other): (Path, Path) = match self {
+    :folder | :link_target => ("a/map", "b/map")
+    :folder_above => ("a", "b")
+    :link => ("current", "spare")
+  }
+
+  on_disk(() => {
+    io.rename(one, "aside")
+    io.rename(other, one)
+    io.rename("aside", other)
+  })
+}
+
+const max_operations = 110
+type Operation = Int where 1 <= it <= max_operations
+
+data Interference { relocation: Relocation, before: Operation, kills: Bool }
+
+fn Interference.run(self, command: Str, input: Str = "") -> CommandResult {
+  on_disk(() => {
+    file_details.make_symlink("a/map", "current")
+    file_details.make_symlink("b/map", "spare")
+  })
+
+  (result, swapped) = sim.pause_at_file_operation(
+    @before,
+    1m,
+    () => run_command("{command} {@relocation.path}", input: input),
+    caller => {
+      @relocation.swap()
+      if @kills { sim.kill(caller) }
+    },
+  )
+
+  if swapped is not none {
+    expect @before < max_operations  // So no operation is out of reach.
+    @relocation.swap()
+  }
+
+  result
+}
+
+table Errand | command: Str                 | input: Str = "" {
+  add        | "add"                        | "9 0,0,0 1,1,1\n"
+  move       | "move --stdin --by 0,0,9000" | "1 2\n"
+  place      | "place"                      | "1 0,0,0 9,9,9\n"
+  remove     | "remove --stdin"             | "1 2\n"
+  undo       | "undo --through 1"
+  redo       | "redo"
+  forget     | "forget"
+  forget_old | "forget --through 1"
+  list       | "list"
+  ray        | "ray --from 0,1,0 --toward 1,1,0"
+  history    | "history"
+  check      | "check"
+}
+
+fn state_of(map: Str) -> List<Text> {
+  ["list", "check", "history"].map(query => output_of("{query} {map}"))
+}
+
+// Each store has a twin, which shows what the command does there when nothing interferes.
+fn expect_one_store_used(errand: Errand, interference: Interference, has_journal: Bool) {
+  scenarios.run(main, autostart: false, () => {
+    for (map, count) in [("a/map", 3), ("a/twin", 3), ("b/map", 4), ("b/twin", 4)] {
+      _ = output_of("init {map}")
+      _ = output_of("add {map}", signs(1, count, 10 * count))
+      _ = output_of("remove {map} {count}")
+      if has_journal { leave_journal("undo {map}") } else { _ = output_of("undo {map}") }
+    }
+
+    sites = ["a", "b"]
+    files = sites.map(site => files_in("{site}/map"))
+    states = sites.map(site => state_of("{site}/map"))
+    result = interference.run(errand.command, errand.input)
+
+    var is_explained = false
+    for at, site in sites {
+      answer = CommandResult { stdout: output_of("{errand.command} {site}/twin", errand.input) }
+      (found, wanted) = (state_of("{site}/map"), state_of("{site}/twin"))
+      is_whole = if interference.kills and result.exit_code != 0 {
+        found == wanted or found == states[at]
+      } else {
+        found == wanted and result == answer
+      }
+
+      if is_whole and files_in("{sites[1 - at]}/map") == files[1 - at] { is_explained = true }
+    }
+
+    expect is_explained
+  })
+}
+
+test "a command uses just one store, however folders or links move and even if it's killed" (
+  errand: Errand,
+  interference: Interference,
+  has_journal: Bool,
+) with scenarios {
+  expect_one_store_used(errand, interference, has_journal)
+}
+
+test "that holds at every file operation of each command" with scenarios {
+  set_time_limit(120s)
+  interference = Interference {
+    relocation: :folder,
+    before: each(1..=max_operations),
+    kills: false,
+  }
+
+  expect_one_store_used(each(Errand.all), interference, true)
+}
+
+test "init uses just one folder too" with scenarios {
+  scenarios.run(main, autostart: false, () => {
+    for site in ["a", "b", "twin"] { write_file("{site}/map/notes.txt", "") }
+    bare = files_in("twin/map")
+    _ = output_of("init twin/map")
+    made = files_in("twin/map")
+
+    before = each(1..=max_operations)
+    expect Interference { relocation: each(Relocation.all), before, kills: false }.run("init")
+      == CommandResult {}
+    found = (files_in("a/map"), files_in("b/map"))
+    expect found == (made, bare) or found == (bare, made)
+  })
+}
+
+test "a store's file may be a link to another name inside its folder" with scenarios {
+  with_village(() => {
+    names = ["pages", "history.index", "history.1.step"]
+    on_disk(() => {
+      map = io.Folder.open_to_edit("map")
+      map.make_folders("data")
+      for name in names {
+        map.rename(name, "real.{name}")
+        file_details.make_symlink_below(map, "data/{name}", "../real.{name}")
+        file_details.make_symlink_below(map, name, "./data/{name}")
+      }
+    })
+
+    _ = output_of("remove map 1")
+    expect output_of("undo map --through 1") == "undid 2 remove 1\nundid 1 add 3\n"
+    expect output_of("check map").starts_with("objects: 0\n")
+    for name in names {
+      expect on_disk(() => file_details.link_target("map/{name}")) == "./data/{name}".bytes
+    }
+  })
 }
