@@ -31,6 +31,8 @@
 12. Forgetting steps never changes an object, or the cube that it's filed in.
 13. After a kill, a power cut or a full disk, either all the steps that a `forget` was asked to drop
     are gone, or none is.
+14. A command reads and changes only one store, however folders or links are moved meanwhile, and even
+    if it's killed.
 
 ## Other rules
 - An object is an id and a box. Models and other properties are left to the editor.

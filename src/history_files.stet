@@ -5,6 +5,7 @@ import crc
 import io
 import ./alteration { Alteration, Draft }
 import ./history { Action, History, Step }
+import ./links
 import ./page { Page }
 
 // Unlike other damage, this can be put right by dropping the history.
@@ -14,12 +15,12 @@ pub data DamagedHistory { problem: Text }
 // records. Otherwise there are none.
 pub data Revision { history: History, records: List<u8> = [] }
 
-fn index_path(folder: Path) -> Path { "{folder}/history.index" }
-fn step_path(folder: Path, number: Int) -> Path { "{folder}/history.{number}.step" }
+const index_name = "history.index"
+fn step_name(number: Int) -> Text { "history.{number}.step" }
 
 // Returns the number of each step that has a file, whether or not it's kept.
-fn steps_on_disk(folder: Path) -> List<Int> {
-  io.list_names(folder).filter_map(name => {
+fn steps_on_disk(folder: io.Folder) -> List<Int> {
+  folder.list_names().filter_map(name => {
     (try (try name.strip_prefix("history.")).strip_suffix(".step")).parse_digits(10)
   })
 }
@@ -38,13 +39,15 @@ pub fn Revision.added_step(self) -> Step? {
 }
 
 // Makes the files durably hold the revision. This can be interrupted and repeated.
-pub fn Revision.apply(self, folder: Path) {
-  claim before io.save(_, _, durable) { durable }
-  claim if succeeds { io.save(_, index_image(@history), _) returned _ }
-  claim if succeeds and @added_step() is not none { io.save(_, @records, _) returned _ }
+pub fn Revision.apply(self, folder: io.Folder) {
+  claim before io.Folder.save(_, _, _, _, durable) { durable }
+  claim if succeeds { io.Folder.save(_, _, index_image(@history), _, _) returned _ }
+  claim if succeeds and @added_step() is not none {
+    io.Folder.save(_, _, @records, _, _) returned _
+  }
 
   // No kept step loses its file.
-  claim never uses io.remove except [remove_step]
+  claim never uses io.Folder.remove except [remove_step]
   claim before remove_step(_, number) {
     every step in @history.steps { step.number != number }
   }
@@ -54,20 +57,23 @@ pub fn Revision.apply(self, folder: Path) {
     if not @history.steps.any(step => step.number == number) { remove_step(folder, number) }
   }
 
-  if @added_step() is some(added) { io.save(step_path(folder, added.number), @records) }
+  if @added_step() is some(added) {
+    folder.save(links.follow(folder, step_name(added.number)), @records)
+  }
 
-  io.save(index_path(folder), index_image(@history))
+  folder.save(links.follow(folder, index_name), index_image(@history))
 }
 
 // Saving the index syncs the folder afterward.
-fn remove_step(folder: Path, number: Int) { io.remove(step_path(folder, number), durable: false) }
+fn remove_step(folder: io.Folder, number: Int) { folder.remove(step_name(number), durable: false) }
 
 fn index_image(history: History) -> List<u8> {
   Page { kind: :history, body: bytes.encode(history) }.image(0)
 }
 
-pub fn read_index(folder: Path) -> History {
-  image = io.read(index_path(folder)) catch io.Error { reason: :missing, .. } {
+pub fn read_index(folder: io.Folder) -> History {
+  name = links.follow(folder, index_name)
+  image = folder.read(name) catch io.Error { reason: :missing, .. } {
     // A store from an earlier version has none of these files.
     if steps_on_disk(folder).is_empty() { return History {} }
     fail DamagedHistory { problem: "the list of steps is missing" }
@@ -81,8 +87,9 @@ fn decode_index(image: [u8]) -> History? {
   if content.kind == :history { bytes.try_decode<History>(content.body) } else { none }
 }
 
-pub fn read_step(folder: Path, step: Step) -> List<Alteration> {
-  records = io.read(step_path(folder, step.number)) catch io.Error { reason: :missing, .. } {
+pub fn read_step(folder: io.Folder, step: Step) -> List<Alteration> {
+  name = links.follow(folder, step_name(step.number))
+  records = folder.read(name) catch io.Error { reason: :missing, .. } {
     fail damaged_step(step, "is missing")
   }
 

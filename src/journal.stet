@@ -6,7 +6,10 @@ import crc
 import io
 import ./history { History }
 import ./history_files { Revision }
+import ./links
 import ./page { Damaged, Page, PageNumber, page_size }
+
+pub const file_name = "journal"
 
 // `old_page_count` is the size of the page file before the change, and `replaced` has the
 // fingerprint of each page that the change overwrites. In a journal that an earlier version left,
@@ -47,9 +50,9 @@ fn Journal.records(self) -> [u8] {
   if @revision is some(revision) { revision.records } else { [] }
 }
 
-pub fn Journal.save(self, path: Path) {
-  claim if succeeds { io.save_with returned _ }
-  claim before io.save_with(_, durable, _) { durable }
+pub fn Journal.save(self, folder: io.Folder) {
+  claim if succeeds { io.Folder.save_with returned _ }
+  claim before io.Folder.save_with(_, _, _, durable, _) { durable }
 
   trailer = bytes.encode(JournalTrailer { replaced: @replaced, history: @revision?.history })
   header = JournalHeader {
@@ -60,7 +63,7 @@ pub fn Journal.save(self, path: Path) {
     records_size: @records().size,
   }
 
-  io.save_with(path, add => {
+  folder.save_with(file_name, add => {
     add(Page { kind: :journal_header, body: bytes.encode(header) }.image(0))
     for (number, content) in @pages { add(content.image(number)) }
     add(trailer)
@@ -69,12 +72,13 @@ pub fn Journal.save(self, path: Path) {
 }
 
 // Returns none if there's no journal, which means that the last change was finished.
-pub fn load(path: Path) -> Journal? {
+pub fn load(folder: io.Folder) -> Journal? {
   // A journal that can't be read is never taken for a missing one.
-  claim if succeeds and result is none { io.open failed io.Error { reason: :missing, .. } }
+  claim if succeeds and result is none { io.Folder.open failed io.Error { reason: :missing, .. } }
   claim if succeeds { read_image never failed }
 
-  file = io.open(path) catch io.Error { reason: :missing, .. } { return none }
+  name = links.follow(folder, file_name)
+  file = folder.open(name) catch io.Error { reason: :missing, .. } { return none }
   (_, first) = read_image(file, 0)
   if first.kind != :journal_header { fail damage() }
 

@@ -3,6 +3,7 @@
 // A command reads all its input before it locks the store, and prints only after it has let go. So
 // one can be piped into another on the same store, and a slow reader holds nobody up.
 import cli
+import file_details
 import io
 import system
 import ./btree
@@ -93,6 +94,7 @@ claim before Pager.commit(_) { not Pager.commit called }
 // reaches every file through that.
 claim before io.Folder.open_to_read(_) { not has_opened_folder() }
 claim before io.Folder.open_to_edit(_) { not has_opened_folder() }
+
 claim never uses files except [
   io.make_folders,
   io.Folder.open_to_read,
@@ -109,6 +111,7 @@ claim never uses files except [
   io.Folder.sync,
   io.Folder.open,
   io.Folder.open_to_write,
+  file_details.link_target_in,
   io.File.lock,
   io.File.size,
   io.File.read_exact,
@@ -118,15 +121,16 @@ claim never uses files except [
 ]
 
 spec fn has_opened_folder() -> Bool {
-  io.Folder.open_to_read called or io.Folder.open_to_edit called
+  io.Folder.open_to_read returned _ or io.Folder.open_to_edit returned _
 }
 
 // Nothing else writes to a store, apart from making it and finishing a journal that was left.
 claim never uses files except [
   files.read,
-  io.lock,
+  io.Folder.open_to_edit,
+  io.Folder.lock,
   io.File.lock,
-  io.open_to_write,
+  io.Folder.open_to_write,
   pager.create,
   pager.recover,
   Pager.commit,
@@ -168,6 +172,12 @@ type Outcome =
 data BadLine { number: Int, mistake: Mistake }
 data NoSelection {}
 type NoStep = at_end(Direction) | not_kept(WholeNumber)
+
+// Input can be slow to come, and is meant for the folder that was there when the command began. If
+// there's none yet, opening the store tries again, and reports the failure.
+fn hold_folder(map: Path) -> io.Folder? {
+  some(io.Folder.open_to_edit(map)) catch _ { none }
+}
 
 fn for_each_line(handle: fn([u8]) fails Mistake) {
   var number = 0
@@ -365,21 +375,25 @@ fn run(command: Command) -> Outcome {
       :created
     }
     :add(map) => {
+      held = hold_folder(map.path())
       objects = read_objects()
-      commit = store.open(map.path(), :writing).add(objects)
+      commit = store.open(map.path(), :writing, held).add(objects)
       :changed("added {objects.size}", commit)
     }
     :move(map, ids, shift) => {
+      held = hold_folder(map.path())
       selected = read_selection(ids, shift.stdin)
-      moved(store.open(map.path(), :writing).shift(selected, shift.by.point))
+      moved(store.open(map.path(), :writing, held).shift(selected, shift.by.point))
     }
     :place(map) => {
+      held = hold_folder(map.path())
       objects = read_objects()
-      moved(store.open(map.path(), :writing).place(objects))
+      moved(store.open(map.path(), :writing, held).place(objects))
     }
     :remove(map, ids, selection) => {
+      held = hold_folder(map.path())
       selected = read_selection(ids, selection.stdin)
-      removal = store.open(map.path(), :writing).remove(selected)
+      removal = store.open(map.path(), :writing, held).remove(selected)
       :changed("removed {removal.objects}", removal.commit)
     }
     :undo(map, extent) => travel(map.path(), :undo, extent)

@@ -1075,12 +1075,15 @@ type Operation = Int where 1 <= it <= max_operations
 
 data Interference { relocation: Relocation, before: Operation, kills: Bool }
 
-fn Interference.run(self, command: Str, input: Str = "") -> CommandResult {
+fn make_links() {
   on_disk(() => {
     file_details.make_symlink("a/map", "current")
     file_details.make_symlink("b/map", "spare")
   })
+}
 
+fn Interference.run(self, command: Str, input: Str = "") -> CommandResult {
+  make_links()
   (result, swapped) = sim.pause_at_file_operation(
     @before,
     1m,
@@ -1167,6 +1170,41 @@ test "that holds at every file operation of each command" with scenarios {
   }
 
   expect_one_store_used(each(Errand.all), interference, true)
+}
+
+test "a change that waits for its input or its turn keeps to the folder that it began with"
+    with scenarios {
+  (errand, relocation) = (each(Errand.add, :move, :place, :remove), each(Relocation.all))
+  scenarios.run(main, autostart: false, () => {
+    for map in ["a/map", "b/map"] {
+      _ = output_of("init {map}")
+      _ = output_of("add {map}", signs(1, 3, 10))
+    }
+
+    make_links()
+    untouched = files_in("b/map")
+    lock = on_disk(() => io.lock("a/map/"))
+    change = scenarios.start_command("{errand.command} {relocation.path}")
+    change.type_text(errand.input)
+    waits_for_input = each(true, false)
+    if not waits_for_input { change.close_input() }
+    expect change.wait_for_exit(1s) is none
+
+    relocation.swap()
+    if waits_for_input { change.close_input() }
+    _ = take lock
+    expect change.wait_for_exit(5s) == 0
+    relocation.swap()
+    expect output_of("history a/map").lines().size == 2 and files_in("b/map") == untouched
+  })
+}
+
+test "with no store, a bad line or no selection is still what's reported" with scenarios {
+  scenarios.run(main, autostart: false, () => {
+    expect run_command("add map", input: "barn\n").exit_code == 1
+    expect run_command("remove map").exit_code == 2
+    expect run_command("remove map 1") == failure(3, `"map/pages": no such file or folder`)
+  })
 }
 
 test "init uses just one folder too" with scenarios {

@@ -1,11 +1,14 @@
 // A store's folder, seen as numbered pages and a history. Changes stay in memory until `commit`
 // makes all of them at once, so dropping a Pager abandons them.
+//
+// The folder is held open, so a command keeps to it wherever it's moved.
 import bytes { Bytes }
 import io
 import ./alteration { Alteration }
 import ./history { History, Step }
 import ./history_files { Revision }
 import ./journal { ForeignJournal, Journal }
+import ./links
 import ./page { Page, PageNumber, damaged_page, page_size }
 
 // Page 0 holds this. Each free page holds a FreeLink to the next one.
@@ -18,7 +21,7 @@ FreeLink is Bytes { is_saved = true }
 pub type Access = reading | writing
 
 pub type Pager {
-  folder: Path,
+  folder: io.Folder,
   lock: io.Lock,
   file: io.File,
   saved_header: FileHeader,
@@ -34,8 +37,7 @@ pub data Commit { page_count: Size, delay: io.Error? = none }
 // Saving the journal failed, which can leave the whole change made or none of it.
 pub data Unconfirmed { cause: io.Error }
 
-fn pages_path(folder: Path) -> Path { "{folder}/pages" }
-fn journal_path(folder: Path) -> Path { "{folder}/journal" }
+const pages_name = "pages"
 
 fn FileHeader.page(self) -> Page { Page { kind: :file_header, body: bytes.encode(self) } }
 
@@ -45,13 +47,14 @@ fn FileHeader.check_size(self, file: io.File) {
 }
 
 // Makes a store whose pages are numbered from 1.
-pub fn create(folder: Path, pages: [Page]) {
-  io.make_folders(folder)
-  _lock = io.lock("{folder}/")
+pub fn create(path: Path, pages: [Page]) {
+  io.make_folders(path)
+  folder = io.Folder.open_to_edit(path)
+  _lock = folder.lock()
 
   // Another store's journal would be applied to the new one.
-  if io.exists(journal_path(folder)) { fail io.error(journal_path(folder), :exists) }
-  if io.exists(pages_path(folder)) { fail io.error(pages_path(folder), :exists) }
+  if folder.exists(journal.file_name) { fail folder.error(journal.file_name, :exists) }
+  if folder.exists(pages_name) { fail folder.error(pages_name, :exists) }
 
   // This drops another store's history. It also gives any backup an index, which hides later steps
   // when it's copied over the store.
@@ -59,27 +62,42 @@ pub fn create(folder: Path, pages: [Page]) {
 
   var images = FileHeader { page_count: pages.size + 1 }.page().image(0)
   for index, content in pages { images.append(content.image(index + 1)) }
-  io.save_new(pages_path(folder), images)
+  folder.save_new(pages_name, images)
 }
 
-fn open_page_file(folder: Path, access: Access) -> io.File {
+// With no folder there's no page file, so that's reported in the same way.
+fn open_folder(path: Path, access: Access) -> io.Folder {
   match access {
-    :reading => io.open(pages_path(folder))
-    :writing => io.open_to_write(pages_path(folder), create: false)
+    :reading => io.Folder.open_to_read(path)
+    :writing => io.Folder.open_to_edit(path)
+  } catch cause {
+    fail io.error("{path}/{pages_name}", cause.reason)
+  }
+}
+
+fn open_page_file(folder: io.Folder, access: Access) -> io.File {
+  name = links.follow(folder, pages_name)
+  match access {
+    :reading => folder.open(name)
+    :writing => folder.open_to_write(name, create: false)
   }
 }
 
 // Readers that overlap could keep a writer out of the folder for good. So whoever is waiting for
 // the folder holds a lock on the page file meanwhile, and newcomers wait behind a writer there.
-fn wait_for_turn(folder: Path, access: Access) -> io.Lock {
+fn wait_for_turn(folder: io.Folder, access: Access) -> io.Lock {
   turnstile = open_page_file(folder, access)
   turnstile.lock(shared: access == :reading)
-  io.lock("{folder}/", shared: access == :reading)
+  folder.lock(shared: access == :reading)
 }
 
-// Waits until there's no writer, and if this is a writer, no reader either.
-pub fn open(folder: Path, access: Access) -> Pager {
+// Waits until there's no writer, and if this is a writer, no reader either. `held` is the folder,
+// if the caller has opened it already.
+pub fn open(path: Path, access: Access, take held: io.Folder? = none) -> Pager {
   claim before recover(_, _, _) { access == :writing }
+  claim if succeeds {
+    result.changed.is_empty() and result.header == result.saved_header
+  }
 
   // A journal is applied or read only once it has been found to belong.
   claim before Journal.apply(change, _) { Journal.belongs_to(change, _) returned true }
@@ -89,12 +107,13 @@ pub fn open(folder: Path, access: Access) -> Pager {
     }
   }
 
+  folder = take held else open_folder(path, access)
   lock = wait_for_turn(folder, access)
   file = open_page_file(folder, access)
 
   // A reader leaves an interrupted change for the next writer, and reads it from the journal.
   var cache = Map<PageNumber, Page>(), unfinished: Revision? = none
-  if journal.load(journal_path(folder)) is some(interrupted) {
+  if journal.load(folder) is some(interrupted) {
     if not interrupted.belongs_to(file) { fail ForeignJournal {} }
 
     match access {
@@ -114,17 +133,17 @@ pub fn open(folder: Path, access: Access) -> Pager {
   Pager { folder, lock, file, saved_header: header, header, cache, unfinished }
 }
 
-fn recover(folder: Path, file: io.File, interrupted: Journal) {
-  claim before finish(_, _, _) { io.sync_parent returned _ }
+fn recover(folder: io.Folder, file: io.File, interrupted: Journal) {
+  claim before finish(_, _, _) { io.Folder.sync returned _ }
 
   // Its writer may have been killed before the journal's name was durable.
-  io.sync_parent(journal_path(folder))
+  folder.sync()
   finish(folder, file, interrupted)
 }
 
-fn finish(folder: Path, file: io.File, change: Journal) {
-  claim before io.remove(_, _) { Journal.apply(change, _) returned _ }
-  claim never uses io.remove except [Revision.apply, remove_journal]
+fn finish(folder: io.Folder, file: io.File, change: Journal) {
+  claim before io.Folder.remove(_, _, _) { Journal.apply(change, _) returned _ }
+  claim never uses io.Folder.remove except [Revision.apply, remove_journal]
   claim before remove_journal(_) {
     if change.revision is some(revision) { Revision.apply(revision, _) returned _ }
   }
@@ -135,7 +154,7 @@ fn finish(folder: Path, file: io.File, change: Journal) {
 }
 
 // If a power cut brings the journal back, it's just applied again.
-fn remove_journal(folder: Path) { io.remove(journal_path(folder), durable: false) }
+fn remove_journal(folder: io.Folder) { folder.remove(journal.file_name, durable: false) }
 
 fn read_page(file: io.File, number: PageNumber) -> Page {
   image = file.read_exact(number * page_size, page_size)
@@ -324,7 +343,7 @@ pub fn Pager.commit(take self, take revision: Revision? = none) -> Commit {
   pages = @take_changes()
   replaced = @replaced_by(pages)
   change = Journal { old_page_count: @saved_header.page_count, pages, replaced, revision }
-  change.save(journal_path(@folder)) catch cause { fail Unconfirmed { cause } }
+  change.save(@folder) catch cause { fail Unconfirmed { cause } }
 
   // The change has happened now. To report a failure would make the caller move its group twice.
   finish(@folder, @file, change) catch delay {

@@ -7,6 +7,8 @@ import ./samples { block }
 
 with Fs, Disk, FileInfo, FileControl = FakeDisk.new()
 
+fn map_folder() -> io.Folder { io.Folder.open_to_edit("map") }
+
 fn marked(mark: u8) -> Page { Page { kind: :summary, body: [mark] } }
 
 // Returns the mark of each page after the header.
@@ -35,7 +37,7 @@ fn interrupt_change() {
       (1, marked(1).fingerprint()),
       (2, marked(2).fingerprint()),
     ]),
-  }.save("map/journal")
+  }.save(map_folder())
 }
 
 test "a commit saves its pages, and leaves no journal" {
@@ -202,19 +204,19 @@ test "whatever page strays into a journal, the change is read as it was saved or
   create("map", [marked(1), marked(2)])
   var strays = io.read("map/pages").chunks(page_size).map(image => copy image)
   other_pages = List.filled_by(each(2, 4), number => (PageNumber(number), marked(other_mark)))
-  Journal { old_page_count: 3, pages: other_pages, replaced: Map() }.save("map/journal")
+  Journal { old_page_count: 3, pages: other_pages, replaced: Map() }.save(map_folder())
   strays.append(List.filled_by(other_pages.size + 1, journal_image))
   interrupt_change()
   strays.append(List.filled_by(5, journal_image))
 
-  saved = journal.load("map/journal")
+  saved = journal.load(map_folder())
   right_image = journal_image(position)
   for stray in strays {
     overwrite_journal(position, stray)
     if stray == right_image {
-      expect journal.load("map/journal") == saved
+      expect journal.load(map_folder()) == saved
     } else {
-      expect journal.load("map/journal") fails Damaged { problem: "the journal is corrupt" }
+      expect journal.load(map_folder()) fails Damaged { problem: "the journal is corrupt" }
     }
   }
 }

@@ -6,6 +6,7 @@
 part undo, proofs/store
 
 import bytes { Bytes }
+import io
 import ./alteration { Alteration, Draft, NetEffect, leads }
 import ./btree { Tree }
 import ./cubes { Cube, CubeNumber }
@@ -42,10 +43,10 @@ pub fn create(folder: Path) {
   pager.create(folder, [Summary {}.page(), octree.empty_root(), index.empty_root()])
 }
 
-pub fn open(folder: Path, access: Access) -> Store {
+pub fn open(folder: Path, access: Access, take held: io.Folder? = none) -> Store {
   claim before pager.recover(_, _, _) { access == :writing }
 
-  pages = pager.open(folder, access)
+  pages = pager.open(folder, access, held)
   summary = bytes.try_decode<Summary>(pages.peek(summary_page).body)
     else fail damaged_page(summary_page, "isn't a summary")
   Store { pages, root: summary.root.map(number => Cube.numbered(number)) }
