@@ -1243,3 +1243,18 @@ test "a store's file may be a link to another name inside its folder" with scena
     }
   })
 }
+
+fn cut_short(line_number: Int) -> CommandResult {
+  failure(1, "line {line_number}: it lacks a newline, so the input may be cut short")
+}
+
+test "a listing that's cut within an id or a corner is refused" with scenarios {
+  with_gap_in_steps(() => {
+    before = saved_files()
+    expect run_command("remove map --stdin", input: "4 15,0,0 16,1,1\n5") == cut_short(2)
+    expect run_command("place map", input: "1 0,0,0 10,10,1") == cut_short(1)
+    expect saved_files() == before
+    expect output_of("move map --stdin --by 0,1,0", "1 4\r\n5\r\n")
+      == "moved 3, re-filed 0, changed 1 page\n"
+  })
+}
