@@ -139,6 +139,9 @@ claim never uses files except [
 // Once a store is made, its history changes only by way of a journal.
 claim never uses history_files.Revision.apply except [pager.create, pager.finish]
 
+// All input comes through one function, so no command goes around its rule about the last line.
+claim never uses Stdin except [for_each_line]
+
 // A record only gets into a tree through these, so no box goes around the rules for filing it.
 claim never uses btree.Tree.put except [store.Store.file, store.Store.index]
 

@@ -1258,3 +1258,34 @@ test "a listing that's cut within an id or a corner is refused" with scenarios {
       == "moved 3, re-filed 0, changed 1 page\n"
   })
 }
+
+const readers_of_input: List<Text> = [
+  "add map",
+  "place map",
+  "move map 3 --stdin --by 1,0,0",
+  "remove map 3 --stdin",
+]
+
+test "wherever input is cut within a line, nothing changes" with scenarios {
+  command = each(readers_of_input)
+  whole = "\u{feff}1 0,0,0 10,10,12\r\n \t\n# stodola u řeky\n\r\n2 0,0,0 1,1,2.25 \n".bytes
+  input = whole[..each(0..=whole.size)]
+  with_village(() => {
+    if command == "add map" { _ = output_of("remove map 1 2") }
+    before = saved_files()
+    result = run_command(command, input: input)
+    if input.is_empty() or input.ends_with("\n") {
+      expect result.exit_code == 0
+    } else {
+      expect result == cut_short(input.count(byte => byte == '\n') + 1) and saved_files() == before
+    }
+  })
+}
+
+test "a line that's refused is reported before a later cut" with scenarios {
+  with_village(() => {
+    result = run_command(each(readers_of_input), input: "\nbarn\n1")
+    expect result.exit_code == 1 and result.stderr.starts_with("scenery: line 2: ")
+    expect not result.stderr.contains("newline")
+  })
+}
