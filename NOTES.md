@@ -33,6 +33,7 @@
     are gone, or none is.
 14. A command reads and changes only one store, however folders or links are moved meanwhile, and even
     if it's killed.
+15. Input that's cut off within a line never changes anything.
 
 ## Other rules
 - An object is an id and a box. Models and other properties are left to the editor.
@@ -46,6 +47,8 @@
   one that isn't. One bad id or line refuses the whole group.
 - A listed object in a selection needs a box that `add` would accept. A length after it is a ray's
   distance, so it can't be negative. A line that's refused is reported by its number.
+- A last line with no newline is reported as cut short, whatever else is wrong with it, unless an
+  earlier line can't be read. Ids are looked up only after all the input has been read.
 - An id that's selected twice is moved or removed once. Two boxes for one id are refused.
 - An empty selection on standard input succeeds, and changes nothing.
 - Blank lines and lines that start with `#` are skipped. A comment may be in any encoding.

@@ -5,6 +5,7 @@
 import cli
 import file_details
 import io
+import streams
 import system
 import ./btree
 import ./camera
@@ -182,12 +183,21 @@ fn hold_folder(map: Path) -> io.Folder? {
   some(io.Folder.open_to_edit(map)) catch _ { none }
 }
 
+fn without_byte_order_mark(line: [u8]) -> [u8] { line.strip_prefix("\u{feff}") else line }
+
+fn next_line(edit lines: streams.LineReader) -> Bool {
+  lines.next(io.read_stdin_chunk) catch streams.LineTooLong(_) { panic("a line has no limit") }
+}
+
 fn for_each_line(handle: fn([u8]) fails Mistake) {
-  var number = 0
-  io.each_stdin_line(line => {
-    number += 1
+  var lines = streams.LineReader(system.no_limit)
+  while next_line(edit lines) {
+    number = lines.number
+    if not lines.line_with_ending().ends_with("\n") { fail BadLine { number, mistake: :cut_short } }
+
+    line = if number == 1 { without_byte_order_mark(lines.line()) } else { lines.line() }
     handle(line) catch mistake { fail BadLine { number, mistake } }
-  })
+  }
 }
 
 fn read_objects() -> List<Object> {

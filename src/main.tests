@@ -10,6 +10,7 @@ const village = """
   1 10,0,4 10.2,2.5,5
   2 40,0,-30 60,9,-18
   3 100,0,-6 400,12,6
+
   """
 
 fn with_village(scene: fn()) {
@@ -33,7 +34,7 @@ fn failure(exit_code: u8, message: Str) -> CommandResult {
 test "objects are moved, placed and removed" with scenarios {
   with_village(() => {
     expect output_of("move map 1 2 --by -0.5,0,2") == "moved 2, re-filed 0, changed 1 page\n"
-    expect output_of("place map", "2 5000,0,0 5012,9,20")
+    expect output_of("place map", "2 5000,0,0 5012,9,20\n")
       == "moved 1, re-filed 1, changed 3 pages\n"
     expect output_of("remove map 3") == "removed 1, changed 2 pages\n"
     expect output_of("list map") == "1 9.5,0,6 9.7,2.5,7\n2 5000,0,0 5012,9,20\n"
@@ -53,10 +54,10 @@ test "a listing can be used as a selection, even if it's empty" with scenarios {
 
 test "ids on the command line and on standard input make one set" with scenarios {
   with_village(() => {
-    expect output_of("move map 1 2 --stdin --by 0,1,0", "3\n1\n3").starts_with("moved 3,")
+    expect output_of("move map 1 2 --stdin --by 0,1,0", "3\n1\n3\n").starts_with("moved 3,")
     expect output_of("list map").lines()
       == ["1 10,1,4 10.2,3.5,5", "2 40,1,-30 60,10,-18", "3 100,1,-6 400,13,6"]
-    expect output_of("remove map 1 3 1 --stdin", "3").starts_with("removed 2,")
+    expect output_of("remove map 1 3 1 --stdin", "3\n").starts_with("removed 2,")
     expect ids_in(output_of("list map")) == ["2"]
   })
 }
@@ -85,7 +86,7 @@ fn with_four_steps(scene: fn()) {
       == failure(1, "line 2: expected only ids, or one object as list, view or ray prints it")
     expect run_command("move map --stdin --by 1,0,0", input: "1 2 99\n")
       == failure(1, "there's no object 99")
-    expect output_of("remove map --stdin", "5\t6  5") == "removed 2, changed 2 pages\n"
+    expect output_of("remove map --stdin", "5\t6  5\n") == "removed 2, changed 2 pages\n"
     expect output_of("list map").lines()
       == ["1 0,2,1 1,3,2", "2 5,0,1 6,1,2", "3 10,0,1 11,1,2", "4 15,2,0 16,3,1"]
     scene()
@@ -116,9 +117,9 @@ test "a refused command changes nothing" with scenarios {
     expect run_command("move map 1 3 --by 9999700,0,0")
       == failure(1, "object 3 would leave the map")
     expect run_command("add map", input: village) == failure(1, "there's already an object 1")
-    expect run_command("place map", input: "1 0,0,0 1,1,1\n1 0,0,0 2,2,2")
+    expect run_command("place map", input: "1 0,0,0 1,1,1\n1 0,0,0 2,2,2\n")
       == failure(1, "object 1 is given twice")
-    expect run_command("add map", input: "4 0,0,0 1,1,1\n\n5 2,0,0 1,1,1")
+    expect run_command("add map", input: "4 0,0,0 1,1,1\n\n5 2,0,0 1,1,1\n")
       == failure(1, "line 3: the first corner has to be the lower one on every axis")
     expect run_command("remove map") == failure(2, "name the objects by their ids, or pass --stdin")
     expect run_command("move map 1 --by 1,0").exit_code == 2
@@ -156,6 +157,7 @@ const gantry = """
   9223372036854775807 9,0,0 11,2,1
   9223372036854775808 10,0,0 11,2,1
   18446744073709551615 10,0,0 90,2,1
+
   """
 
 fn with_gantry(scene: fn()) {
@@ -168,7 +170,7 @@ fn with_gantry(scene: fn()) {
 
 test "list and view print in order of id, however large" with scenarios {
   with_gantry(() => {
-    expect output_of(each("list map", "view map --from 0,1,0 --toward 1,1,0")) == "{gantry}\n"
+    expect output_of(each("list map", "view map --from 0,1,0 --toward 1,1,0")) == gantry
   })
 }
 
@@ -307,7 +309,7 @@ test "a command acts on just the ids that were selected, or refuses and changes 
     before = saved_pages()
     result = run_command(
       if removes { "remove map --stdin" } else { "move map --stdin --by 0,0,1" },
-      input: lines.map(line => line.written().replace(" ", gap.spaces)).join("\n"),
+      input: lines.map(line => line.written().replace(" ", gap.spaces) + "\n").join(""),
     )
 
     if lines.find_where(line => line.selected() is none) is some(at) {
@@ -352,6 +354,7 @@ const reshaped = """
   70 3500,0,0 3500.2,2,1.4
   130 6500,0,0 6900,12,20
   199 9950,0,90000 9951,2,90001
+
   """
 
 test "whatever fails, a group that's turned or scaled is placed entirely or not at all"
@@ -363,7 +366,7 @@ test "a group is placed as it was given" with scenarios {
   with_road(() => {
     expect output_of("place map", reshaped).starts_with("moved 4, re-filed 2,")
     listed = output_of("list map").lines().map(line => "{line}")
-    expect listed.size == 200 and [0, 70, 130, 199].map(id => listed[id]).join("\n") == reshaped
+    expect listed.size == 200 and [0, 70, 130, 199].map(id => "{listed[id]}\n").join("") == reshaped
   })
 }
 
@@ -540,7 +543,7 @@ table Concurrent | arguments: Str                             | input: Str {
   nudge          | "move map 0 199 --by 1,0,0"                | ""
   carry          | "move map 0 100 --by 0,0,9000"             | ""
   place          | "place map"                                | reshaped
-  add            | "add map"                                  | "200 0,0,0 1,2,1\n201 9000,0,0 9001,2,1"
+  add            | "add map"                                  | "200 0,0,0 1,2,1\n201 9000,0,0 9001,2,1\n"
   remove         | "remove map 0 150"                         | ""
   undo           | "undo map"                                 | ""
   redo           | "redo map"                                 | ""
@@ -601,7 +604,7 @@ test "with room for just the journal, a change is made, and is copied later" wit
 test "each change is a step, which counts the objects that it altered" with scenarios {
   with_village(() => {
     _ = output_of("move map 1 2 1 --by 1,0,0")
-    expect output_of("place map", "1 0,0,0 1,1,1\n3 100,0,-6 400,12,6").starts_with("moved 2,")
+    expect output_of("place map", "1 0,0,0 1,1,1\n3 100,0,-6 400,12,6\n").starts_with("moved 2,")
     _ = output_of("remove map 2 3")
     expect output_of("history map").lines()
       == ["1 add 3 done", "2 move 2 done", "3 place 1 done", "4 remove 2 done"]
@@ -779,9 +782,9 @@ fn change_unrecorded(command: Str, input: Str) {
 
 test "steps aren't applied if an object is present, absent or elsewhere" with scenarios {
   (command, input, id) = each(
-    ("add", "6 25,0,0 26,1,1", 6),
-    ("remove --stdin", "2", 2),
-    ("move --stdin --by 0.001,0,0", "3", 3),
+    ("add", "6 25,0,0 26,1,1\n", 6),
+    ("remove --stdin", "2\n", 2),
+    ("move --stdin --by 0.001,0,0", "3\n", 3),
   )
   with_four_steps(() => {
     change_unrecorded(command, input)
@@ -798,7 +801,7 @@ test "nor if an object changed between two of them, or since they were undone" w
     _ = output_of("move map 1 --by 1,0,0")
     is_undone = each(false, true)
     if is_undone { _ = output_of("undo map") }
-    change_unrecorded("move --stdin --by 0,1,0", "1")
+    change_unrecorded("move --stdin --by 0,1,0", "1\n")
     if not is_undone { _ = output_of("move map 1 --by 0,0,1") }
 
     report = history_damage("object 1 isn't as the steps expect")

@@ -55,6 +55,7 @@ pub fn bounds_text(bounds: Bounds) -> Text { "{point_text(bounds.low)} {point_te
 pub fn object_text(object: Object) -> Text { "{object.id} {bounds_text(object.bounds)}" }
 
 pub table Mistake | message: Str {
+  cut_short       | "it lacks a newline, so the input may be cut short"
   not_utf8        | "it isn't UTF-8"
   wrong_shape     | "expected an id and two corners, as in: 7 0,0,0 1.5,3,0.2"
   bad_selection   | "expected only ids, or one object as list, view or ray prints it"

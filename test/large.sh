@@ -41,7 +41,7 @@ expect_start "moved 1, re-filed 0, changed 1 page$"
 
 "$PROGRAM" move map --stdin --by 9000000,0,0 < objects > said
 expect_start "moved 500000, re-filed 500000,"
-cut -d ' ' -f 1 objects | tr '\n' ' ' | "$PROGRAM" move map --stdin --by 0,0,1 > said
+cut -d ' ' -f 1 objects | paste -s -d ' ' - | "$PROGRAM" move map --stdin --by 0,0,1 > said
 expect_start "moved 500000, re-filed 0,"
 "$PROGRAM" place map < objects
 "$PROGRAM" list map > listed
