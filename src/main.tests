@@ -1292,3 +1292,12 @@ test "a line that's refused is reported before a later cut" with scenarios {
     expect not result.stderr.contains("newline")
   })
 }
+
+test "init refuses a folder that has a CAD model named like a step" with scenarios {
+  scenarios.run(main, autostart: false, () => {
+    write_file("cad/history.2024.step", "my model\n")
+    before = files_in("cad")
+    expect run_command("init cad") == failure(3, `"cad/history.2024.step": it already exists`)
+    expect files_in("cad") == before
+  })
+}
