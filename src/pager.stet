@@ -48,6 +48,15 @@ fn FileHeader.check_size(self, file: io.File) {
 
 // Makes a store whose pages are numbered from 1.
 pub fn create(path: Path, pages: [Page]) {
+  // It only adds files under names that are free, so it removes or alters none.
+  claim never uses files except [
+    files.read,
+    io.make_folders,
+    io.Folder.open_to_edit,
+    io.Folder.lock,
+    io.Folder.save_new,
+  ]
+
   io.make_folders(path)
   folder = io.Folder.open_to_edit(path)
   _lock = folder.lock()
