@@ -34,6 +34,7 @@
 14. A command reads and changes only one store, however folders or links are moved meanwhile, and even
     if it's killed.
 15. Input that's cut off within a line never changes anything.
+16. `init` never removes or alters a file of the user's.
 
 ## Other rules
 - An object is an id and a box. Models and other properties are left to the editor.
@@ -68,8 +69,7 @@
   one lacks a page that it overwrites.
 - Stores and pending journals from earlier builds still open. Such a journal doesn't say what its
   pages were before, so rule 8 can't find it out by those (README.md gives that limit).
-- An `init` that fails may leave a folder with no store, and can be run again there. It drops any
-  history that's left in a folder with no page file.
+- An `init` that fails may leave a folder with no store, and can be run again there.
 - Each `add`, `move`, `place` or `remove` that alters an object is a step, and counts just the objects
   that it altered. One that alters nothing leaves the history alone, and works even if that's damaged.
 - Steps are numbered from 1, and only forgetting all of them lets a number be used again. A new step

@@ -18,11 +18,35 @@ pub data Revision { history: History, records: List<u8> = [] }
 const index_name = "history.index"
 fn step_name(number: Int) -> Text { "history.{number}.step" }
 
+// Returns none unless the file is named like a step.
+fn step_digits(name: Str) -> Str? {
+  digits = try (try name.strip_prefix("history.")).strip_suffix(".step")
+  if digits.is_empty() or not digits.bytes.all(byte => byte.is_digit()) { none } else { digits }
+}
+
 // Returns the number of each step that has a file, whether or not it's kept.
 fn steps_on_disk(folder: io.Folder) -> List<Int> {
-  folder.list_names().filter_map(name => {
-    (try (try name.strip_prefix("history.")).strip_suffix(".step")).parse_digits(10)
-  })
+  folder.list_names().filter_map(name => (try step_digits(name)).parse_digits(10))
+}
+
+// Returns a file that a new history would remove or replace.
+pub fn file_in_the_way(folder: io.Folder) -> Text? {
+  if folder.exists(index_name) and not has_empty_index(folder) { return index_name }
+  folder.list_names().first_where(name => step_digits(name) is not none)
+}
+
+fn has_empty_index(folder: io.Folder) -> Bool {
+  empty = index_image(History {})
+  folder.stat(index_name) is some(found)
+    and found.kind == :file
+    and found.size == empty.size
+    and folder.read(index_name) == empty
+}
+
+// Saves an empty index, unless an interrupted start has left one. So any backup has an index, which
+// hides later steps when it's copied over the store.
+pub fn start(folder: io.Folder) {
+  if not has_empty_index(folder) { folder.save_new(index_name, index_image(History {})) }
 }
 
 fn checksum_of(records: [u8]) -> u64 { crc.crc64(0, records) }

@@ -138,7 +138,8 @@ claim never uses files except [
 ]
 
 // Once a store is made, its history changes only by way of a journal.
-claim never uses history_files.Revision.apply except [pager.create, pager.finish]
+claim never uses history_files.Revision.apply except [pager.finish]
+claim never uses history_files.start except [pager.create]
 
 // All input comes through one function, so no command goes around its rule about the last line.
 claim never uses Stdin except [for_each_line]

@@ -61,14 +61,16 @@ pub fn create(path: Path, pages: [Page]) {
   folder = io.Folder.open_to_edit(path)
   _lock = folder.lock()
 
+  // A whole store is reported by its journal or its page file, and not by its history.
+  if not folder.exists(pages_name) and history_files.file_in_the_way(folder) is some(name) {
+    fail folder.error(name, :exists)
+  }
+
   // Another store's journal would be applied to the new one.
   if folder.exists(journal.file_name) { fail folder.error(journal.file_name, :exists) }
   if folder.exists(pages_name) { fail folder.error(pages_name, :exists) }
 
-  // This drops another store's history. It also gives any backup an index, which hides later steps
-  // when it's copied over the store.
-  Revision { history: History {} }.apply(folder)
-
+  history_files.start(folder)
   var images = FileHeader { page_count: pages.size + 1 }.page().image(0)
   for index, content in pages { images.append(content.image(index + 1)) }
   folder.save_new(pages_name, images)

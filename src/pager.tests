@@ -479,6 +479,11 @@ test "a new store doesn't drop an old one's history, or inherit it" {
   expect create("map", []) fails io.Error { reason: :exists, .. }
   expect recorded_marks() == [1]
   io.remove("map/pages")
+  for name in ["history.index", "history.1.step"] {
+    expect create("map", []) fails io.Error(refusal) and refusal.path == "map/{name}"
+    map_folder().remove(name)
+  }
+
   create("map", [])
   expect recorded_marks() == []
 }
