@@ -1354,3 +1354,21 @@ test "the only index that init accepts is the one that an interrupted init leave
     expect output_of("init new") == "" and output_of("check new").starts_with("objects: 0\n")
   })
 }
+
+fn done_step_damage(number: Int, problem: Str) -> CommandResult {
+  failure(
+    3,
+    "the history is damaged: step {number} is {problem}. Use `scenery forget --through {number}` "
+      + "to drop it and any earlier steps. That keeps the objects and any later steps",
+  )
+}
+
+test "the advice on an old damaged step keeps the later ones" with scenarios {
+  with_village(() => {
+    _ = output_of("move map 1 2 3 --by 0,1,0")
+    write_file("map/history.1.step", "junk\n")
+    expect run_command("check map") == done_step_damage(1, "corrupt")
+    expect output_of("forget map --through 1") == ""
+    expect output_of("undo map") == "undid 2 move 3\n"
+  })
+}
