@@ -1372,3 +1372,41 @@ test "the advice on an old damaged step keeps the later ones" with scenarios {
     expect output_of("undo map") == "undid 2 move 3\n"
   })
 }
+
+type Condition = sound | corrupt | missing
+type StepNumber = Int where 1 <= it <= 4
+
+// With no step to undo through, the command is `check`.
+test "whichever steps are damaged, the advice works and drops no more than it has to" (
+  conditions: [Condition; 4],
+  last_done: StepNumber,
+  undo_through: StepNumber?,
+) with scenarios {
+  with_four_steps(() => {
+    for _ in last_done..4 { _ = output_of("undo map") }
+    (objects, steps) = (output_of("list map"), output_of("history map"))
+    for at, condition in conditions {
+      match condition {
+        :sound => {}
+        :corrupt => write_file("map/history.{at + 1}.step", "rubbish")
+        :missing => scenarios.remove_file("map/history.{at + 1}.step")
+      }
+    }
+
+    command = if undo_through is some(last) { "undo map --through {last}" } else { "check map" }
+    result = run_command(command)
+    damaged = [1, 2, 3, 4].filter(number => conditions[number - 1] != :sound)
+    if damaged.last_where(number => (undo_through else 1) <= number <= last_done) is some(newest) {
+      expect result == done_step_damage(newest, conditions[newest - 1].name)
+      expect output_of("forget map --through {newest}") == ""
+      expect output_of("list map") == objects
+      expect output_of("history map").lines() == steps.lines()[newest..]
+      for _ in newest..last_done { _ = output_of("undo map") }
+    } else if undo_through is none and damaged.first() is some(undone) {
+      expect result == history_damage("step {undone} is {conditions[undone - 1].name}")
+      expect output_of("forget map") == ""
+    } else {
+      expect result.exit_code == 0
+    }
+  })
+}
