@@ -8,8 +8,9 @@ import ./history { Action, History, Step }
 import ./links
 import ./page { Page }
 
-// Unlike other damage, this can be put right by dropping the history.
-pub data DamagedHistory { problem: Text }
+// Unlike other damage, this can be put right by dropping the history. If it's in the file of a done
+// step, `done_step` is that step's number, and the later steps can be kept.
+pub data DamagedHistory { problem: Text, done_step: Size? = none }
 
 // What one change does to the history. If it adds a step, that's the last, and these are its
 // records. Otherwise there are none.

@@ -439,8 +439,11 @@ fn needed_text(number: Int) -> Text {
     + "Redo it first, or forget through a step that's done, or through the newest"
 }
 
-fn forget_advice(command: Command) -> Str {
-  if command is :forget(..) {
+fn forget_advice(command: Command, damage: DamagedHistory) -> Text {
+  if damage.done_step is some(number) {
+    "Use `scenery forget --through {number}` to drop it and any earlier steps. "
+      + "That keeps the objects and any later steps"
+  } else if command is :forget(..) {
     "Use plain `scenery forget`, without --through, to drop the whole history and keep the objects"
   } else {
     "Use `scenery forget` to drop the history and keep the objects"
@@ -463,7 +466,7 @@ fn main() -> u8 {
       NoSelection(_) => report(2, "name the objects by their ids, or pass --stdin")
       Damaged(damage) => report(3, "the store is damaged: {damage.problem}")
       DamagedHistory(damage) =>
-        report(3, "the history is damaged: {damage.problem}. {forget_advice(command)}")
+        report(3, "the history is damaged: {damage.problem}. {forget_advice(command, damage)}")
       ForeignJournal(_) => report(3, foreign_journal_text)
       io.Error(cause) => report(3, "{cause}")
       Unconfirmed(save) =>

@@ -763,7 +763,7 @@ test "a damaged step stops just the undos and redos that cover it" with scenario
   with_four_steps(() => {
     (before, steps) = (saved_pages(), output_of("history map"))
     write_file("map/history.2.step", "rubbish")
-    expect run_command("undo map --through 1") == history_damage("step 2 is corrupt")
+    expect run_command("undo map --through 1") == done_step_damage(2, "corrupt")
     expect saved_pages() == before and output_of("history map") == steps
 
     _ = output_of("undo map --through 3")
@@ -817,7 +817,13 @@ test "check reports any corrupt step, done or undone, and nothing else needs it"
     answers = queries.map(query => output_of(query))
     number = each(1..=4)
     write_file("map/history.{number}.step", "")
-    expect run_command("check map") == history_damage("step {number} is corrupt")
+    expect run_command("check map")
+      == if number < 3 {
+        done_step_damage(number, "corrupt")
+      } else {
+        history_damage("step {number} is corrupt")
+      }
+
     expect queries.map(query => output_of(query)) == answers
     _ = output_of("remove map 1")
     _ = output_of("forget map")
@@ -985,7 +991,7 @@ test "old steps are forgotten whichever step is damaged or missing" with scenari
     if number <= 2 {
       expect output_of("check map").starts_with("objects: 4\n") and steps_with_files() == [3, 4]
     } else {
-      expect run_command("check map") == history_damage("step {number} is {problem}")
+      expect run_command("check map") == done_step_damage(number, problem)
     }
   })
 }

@@ -68,7 +68,13 @@ fn Store.net_effect(self, trip: Trip) -> NetEffect {
       if is_route(trip, id, boxes) { leads(net, id, boxes[0], boxes[done]) }
     }
 
-    chain_step(edit net, @pages.alterations(step), trip.direction)
+    // An undo covers only done steps, and meets the newest first.
+    alterations = @pages.alterations(step) catch DamagedHistory(damage) {
+      done_step = if trip.direction == :undo { some(step.number) } else { none }
+      fail DamagedHistory { ..damage, done_step }
+    }
+
+    chain_step(edit net, alterations, trip.direction)
   }
 
   net
