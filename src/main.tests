@@ -1416,3 +1416,38 @@ test "whichever steps are damaged, the advice works and drops no more than it ha
     }
   })
 }
+
+test "an option that takes a value is refused if it's repeated, even with the same value"
+    with scenarios {
+  (aim, lens) = ("--from 0,0,0 --toward 1,0,0", "--fov 50 --aspect 2 --near 1 --far 9")
+  with_four_steps(() => {
+    before = saved_files()
+    for (command, option, values) in [
+      ("forget map --through 1", "--through", ["1", "4"]),
+      ("undo map --through 1", "--through", ["1", "4"]),
+      ("redo map --through=1", "--through", ["1", "4"]),
+      ("move --by 1,0,0 map 1", "--by", ["1,0,0", "0,0,5"]),
+      ("ray map {aim}", "--from", ["0,0,0", "0,0,5"]),
+      ("ray map {aim}", "--toward", ["1,0,0", "0,0,5"]),
+      ("view map {aim}", "--from", ["0,0,0", "0,0,5"]),
+      ("view map {aim}", "--toward", ["1,0,0", "0,0,5"]),
+      ("view map {aim} {lens}", "--fov", ["50", "5"]),
+      ("view map {aim} {lens}", "--aspect", ["2", "5"]),
+      ("view map {aim} {lens}", "--near", ["1", "5"]),
+      ("view map {aim} {lens}", "--far", ["9", "5"]),
+    ] {
+      for repeat in values.flat_map(value => ["{option} {value}", "{option}={value}"]) {
+        result = run_command("{command} {repeat}")
+        expect result.exit_code == 2 and result.stderr.contains("{option} was given twice")
+        expect result.stdout == "" and saved_files() == before
+      }
+    }
+  })
+}
+
+test "--stdin takes no value, and may be repeated" with scenarios {
+  with_village(() => {
+    expect output_of("move map --stdin --by 1,0,0 --stdin", "1\n").starts_with("moved 1,")
+    expect output_of("remove map --stdin --stdin", "1\n").starts_with("removed 1,")
+  })
+}
