@@ -455,7 +455,7 @@ fn report(exit_code: u8, message: Str) -> u8 {
 }
 
 fn main() -> u8 {
-  command = cli.read<Command>("scenery") catch e { return cli.report(e) }
+  command = cli.read<Command>("scenery", reject_repeats: true) catch e { return cli.report(e) }
   outcome = run(command) catch failure {
     return match failure {
       Refusal(refusal) => report(1, refusal_text(refusal))
