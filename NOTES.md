@@ -1,10 +1,9 @@
 # Notes
 
 ## Open questions about the spec
-- What should `forget --through N` do if step N is undone, and isn't the newest? The ticket drops it
-  and keeps the later steps. But those were made on top of it, so redoing one would then break rule 9,
-  or be refused as damage. Here it exits with 1 and changes nothing. The other way to keep rule 9 is
-  to drop the later steps too, which loses steps that nobody asked to forget.
+- Does "linked stores still work" cover a store's own file that's an absolute link into its folder, or
+  that leads through a linked subfolder? Earlier builds followed those, and here they exit with 3. The
+  first names the folder by its path, which rule 14 rules out. A direct, relative link works.
 
 ## Rules that must always hold
 1. An object always lies wholly inside its cube's loose bounds.
@@ -35,6 +34,8 @@
     if it's killed.
 15. Input that's cut off within a line never changes anything.
 16. `init` never removes or alters a file of the user's.
+17. `forget --through N` is refused if step N is undone and isn't the newest. The later steps were made
+    on top of it, so redoing one without it would break rule 9.
 
 ## Other rules
 - An object is an id and a box. Models and other properties are left to the editor.
@@ -76,7 +77,7 @@
   drops the undone ones, and then the oldest if there are over 100.
 - `forget --through N` drops the kept steps numbered N or lower, and frees their disk space. The later
   ones keep their numbers, counts and states. Through the newest step, done or undone, it's a plain
-  `forget`. It exits with 1 if N isn't kept, or is any other undone step (see the open question).
+  `forget`. It exits with 1 if N isn't kept, or is any other undone step (rule 17).
 - A store from an earlier build has an empty history.
 - The N of `--through` is any run of digits, so 0 or a huge number exits with 1, and -1 with 2.
 - `history`, a new step and `forget --through` need only the list of steps. An undo or a redo also
