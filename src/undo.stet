@@ -64,6 +64,7 @@ fn Store.net_effect(self, trip: Trip) -> NetEffect {
 
   var net: NetEffect = Map()
   for done, step in trip.steps {
+    // Each object has come as far along its route as the steps so far take it.
     invariant every id: Id, boxes: List<MapBounds?> {
       if is_route(trip, id, boxes) { leads(net, id, boxes[0], boxes[done]) }
     }
