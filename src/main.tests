@@ -4,6 +4,12 @@ import sim
 import server/scenarios {
   CommandResult, check_all_or_nothing, check_concurrent, read_file_bytes, run_command, write_file,
 }
+import ./end_to_end/machine {
+  copy_store, failure, files_in, ids_in, leave_journal, leave_room, on_disk, output_of, saved_pages,
+  state_of, state_queries,
+}
+
+pub fn on_new_machine(scene: fn()) { scenarios.run(main, autostart: false, scene) }
 
 const village = """
   # a sign, a barn and a bridge
@@ -14,21 +20,11 @@ const village = """
   """
 
 fn with_village(scene: fn()) {
-  scenarios.run(main, autostart: false, () => {
+  on_new_machine(() => {
     expect run_command("init map") == CommandResult {}
     expect output_of("add map", village) == "added 3, changed 3 pages\n"
     scene()
   })
-}
-
-fn output_of(arguments: Str, input: Str = "") -> Text {
-  result = run_command(arguments, input: input)
-  expect result.exit_code == 0 and result.stderr == ""
-  result.stdout
-}
-
-fn failure(exit_code: u8, message: Str) -> CommandResult {
-  CommandResult { exit_code, stderr: "scenery: {message}\n" }
 }
 
 test "objects are moved, placed and removed" with scenarios {
@@ -73,7 +69,7 @@ test "all the ids on one line are selected" with scenarios {
 
 // Adds six boxes, moves some of them twice, and removes the last two.
 fn with_four_steps(scene: fn()) {
-  scenarios.run(main, autostart: false, () => {
+  on_new_machine(() => {
     _ = output_of("init map")
     boxes = List.filled_by(6, at => "{at + 1} {5 * at},0,0 {5 * at + 1},1,1\n").join("")
     expect output_of("add map", boxes) == "added 6, changed 3 pages\n"
@@ -148,8 +144,6 @@ test "a ray lists what it meets, nearest first" with scenarios {
   })
 }
 
-fn ids_in(listing: Str) -> List<Text> { listing.lines().map(line => "{line.cut(' ').0}") }
-
 // The ids are in order, and the pages hold these in another: by cube, and then as signed numbers.
 const gantry = """
   4 10,0,0 400,2,1
@@ -161,7 +155,7 @@ const gantry = """
   """
 
 fn with_gantry(scene: fn()) {
-  scenarios.run(main, autostart: false, () => {
+  on_new_machine(() => {
     _ = output_of("init map")
     _ = output_of("add map", gantry)
     scene()
@@ -221,7 +215,7 @@ test "by default, a view is 60 degrees high, 16 by 9, and from 0.1 to 1,000 m de
     "100,57.7,0", "100,57.8,0", "100,0,102.6", "100,0,102.7", "0.1,0,0", "0.099,0,0", "1000,0,0",
     "1000.001,0,0",
   ]
-  scenarios.run(main, autostart: false, () => {
+  on_new_machine(() => {
     _ = output_of("init map")
     _ = output_of("add map", List.filled_by(8, at => "{at + 1} {spots[at]} {spots[at]}\n").join(""))
     expect ids_in(output_of("view map --from 0,0,0 --toward 1,0,0")) == ["1", "3", "5", "7"]
@@ -237,7 +231,7 @@ fn signs(first_id: Int, count: Int, spacing: Int) -> Text {
 
 // The signs fill several pages of both trees.
 fn with_road(scene: fn()) {
-  scenarios.run(main, autostart: false, () => {
+  on_new_machine(() => {
     _ = output_of("init map")
     _ = output_of("add map", signs(0, 200, 50))
     scene()
@@ -303,7 +297,7 @@ test "a command acts on just the ids that were selected, or refuses and changes 
   gap: Gap,
   removes: Bool,
 ) with scenarios {
-  scenarios.run(main, autostart: false, () => {
+  on_new_machine(() => {
     _ = output_of("init map")
     _ = output_of("add map", signs(0, 12, 50))
     before = saved_pages()
@@ -327,23 +321,25 @@ test "a command acts on just the ids that were selected, or refuses and changes 
   })
 }
 
-const state: List<Text> = ["list map", "check map", "history map"]
-
 test "whatever fails, a store is made entirely or not at all" with scenarios {
-  scenarios.run(main, autostart: false, () => {
+  on_new_machine(() => {
     // An init that fails may leave the folder that it made, so here that's there from the start.
     write_file("map/notes.txt", "")
-    check_all_or_nothing("init map", reads: state)
+    check_all_or_nothing("init map", reads: state_queries())
   })
 }
 
 test "whatever fails, a nudged group has moved entirely or stayed put" with scenarios {
-  with_road(() => check_all_or_nothing("move map 0 100 199 --by 1,0,0", reads: state))
+  with_road(() => check_all_or_nothing("move map 0 100 199 --by 1,0,0", reads: state_queries()))
 }
 
 test "whatever fails, so has a group that's re-filed and grows the root" with scenarios {
   with_road(
-    () => check_all_or_nothing("move map --stdin --by 0,0,90000", signs(20, 100, 1), reads: state)
+    () => check_all_or_nothing(
+      "move map --stdin --by 0,0,90000",
+      signs(20, 100, 1),
+      reads: state_queries(),
+    )
   )
 }
 
@@ -359,7 +355,7 @@ const reshaped = """
 
 test "whatever fails, a group that's turned or scaled is placed entirely or not at all"
     with scenarios {
-  with_road(() => check_all_or_nothing("place map", reshaped, reads: state))
+  with_road(() => check_all_or_nothing("place map", reshaped, reads: state_queries()))
 }
 
 test "a group is placed as it was given" with scenarios {
@@ -371,11 +367,13 @@ test "a group is placed as it was given" with scenarios {
 }
 
 test "whatever fails, a group that grows the file is added entirely or not at all" with scenarios {
-  with_road(() => check_all_or_nothing("add map", signs(1000, 100, 3), reads: state))
+  with_road(() => check_all_or_nothing("add map", signs(1000, 100, 3), reads: state_queries()))
 }
 
 test "whatever fails, a group is removed entirely or not at all" with scenarios {
-  with_road(() => check_all_or_nothing("remove map --stdin", signs(20, 150, 1), reads: state))
+  with_road(
+    () => check_all_or_nothing("remove map --stdin", signs(20, 150, 1), reads: state_queries())
+  )
 }
 
 // Runs a command, and then puts one page back as it was, as a disk that lost the write would.
@@ -387,10 +385,6 @@ fn lose_write(number: Int, arguments: Str, input: Str = "") {
   expect pages[at..at + page.page_size] != older
   pages[at..at + page.page_size].copy_from(older)
   write_file("map/pages", pages)
-}
-
-fn saved_pages() -> List<u8> {
-  read_file_bytes("map/pages") else panic("init made this file")
 }
 
 fn damage(problem: Str) -> CommandResult { failure(3, "the store is damaged: {problem}") }
@@ -485,25 +479,11 @@ test "check notices a nudge whose write was lost, but only while its step is kep
   })
 }
 
-// Runs a change that stops after the two syncs that save its journal.
-fn leave_journal(arguments: Str, input: Str = "") {
-  scenarios.main_host().edit_disk(disk => disk.syncs_before_failure = 2)
-  expect run_command(arguments, input: input).stderr.contains("the change is safe in the journal")
-  scenarios.main_host().edit_disk(disk => disk.syncs_before_failure = none)
-}
-
-// Copies the files of a store that has at most one step.
-fn copy_store(from: Str, to: Str) {
-  for name in ["pages", "history.index", "history.1.step"] {
-    if read_file_bytes("{from}/{name}") is some(contents) { write_file("{to}/{name}", contents) }
-  }
-}
-
 const foreign_journal =
   "the journal doesn't belong to this page file, so move the journal away if a backup was restored"
 
 test "no command mixes a restored backup with the journal of later work" with scenarios {
-  scenarios.run(main, autostart: false, () => {
+  on_new_machine(() => {
     road = signs(1, 2000, 10)
     _ = output_of("init map")
     _ = output_of("add map", road)
@@ -564,7 +544,7 @@ test "two commands at once act as if one ran after the other" (
     check_concurrent(
       first.arguments,
       second.arguments,
-      reads: state,
+      reads: state_queries(),
       first_input: first.input,
       second_input: second.input,
     )
@@ -573,7 +553,7 @@ test "two commands at once act as if one ran after the other" (
 
 // The journal of these signs takes just over 6 pages, and they add 2 to the page file.
 fn add_with_room_for(page_count: Int) -> CommandResult {
-  scenarios.main_host().edit_disk(disk => disk.free_bytes = page_count * page.page_size)
+  leave_room(page_count * page.page_size)
   run_command("add map", input: signs(10, 65, 0))
 }
 
@@ -595,7 +575,7 @@ test "with room for just the journal, a change is made, and is copied later" wit
     expect output_of("list map").lines().size == 68
     expect run_command("remove map 1").exit_code == 3
 
-    scenarios.main_host().edit_disk(disk => disk.free_bytes = 1 << 20)
+    leave_room(1 << 20)
     expect output_of("remove map 1") == "removed 1, changed 2 pages\n"
     expect output_of("check map").starts_with("objects: 67\n")
   })
@@ -646,7 +626,7 @@ test "forget leaves the objects alone, frees the steps and starts the numbers ag
 test "whatever fails, the history is forgotten entirely or not at all" with scenarios {
   with_village(() => {
     _ = output_of("remove map 1")
-    check_all_or_nothing("forget map", reads: state)
+    check_all_or_nothing("forget map", reads: state_queries())
   })
 }
 
@@ -742,20 +722,20 @@ fn with_reworked_road(scene: fn()) {
 }
 
 test "whatever fails, several steps are undone entirely or not at all" with scenarios {
-  with_reworked_road(() => check_all_or_nothing("undo map --through 2", reads: state))
+  with_reworked_road(() => check_all_or_nothing("undo map --through 2", reads: state_queries()))
 }
 
 test "whatever fails, several steps are redone entirely or not at all" with scenarios {
   with_reworked_road(() => {
     _ = output_of("undo map --through 2")
-    check_all_or_nothing("redo map --through 4", reads: state)
+    check_all_or_nothing("redo map --through 4", reads: state_queries())
   })
 }
 
 test "whatever fails, undone steps are dropped only along with a new step" with scenarios {
   with_four_steps(() => {
     _ = output_of("undo map --through 3")
-    check_all_or_nothing("remove map 1", reads: state)
+    check_all_or_nothing("remove map 1", reads: state_queries())
   })
 }
 
@@ -870,15 +850,15 @@ test "however little room is left, history says whether a command happened" with
     _ = output_of("undo map")
     (objects, steps) = (output_of("list map"), output_of("history map"))
     room = each(0..10) * page.page_size / 2
-    scenarios.main_host().edit_disk(disk => disk.free_bytes = room)
+    leave_room(room)
     exit_code = run_command(command).exit_code
-    seen = state.map(query => output_of(query))
+    seen = state_of("map")
     expect exit_code == if output_of("history map") == steps { 4 } else { 0 }
     expect (output_of("list map") == objects) == (exit_code == 4 or command.starts_with("forget"))
 
-    scenarios.main_host().edit_disk(disk => disk.free_bytes = 1 << 20)
+    leave_room(1 << 20)
     _ = output_of("add map")
-    expect read_file_bytes("map/journal") is none and state.map(query => output_of(query)) == seen
+    expect read_file_bytes("map/journal") is none and state_of("map") == seen
   })
 }
 
@@ -890,12 +870,6 @@ fn with_gap_in_steps(scene: fn()) {
     expect output_of("undo map") == "undid 5 place 1\n"
     scene()
   })
-}
-
-// Returns every file that a store with at most six steps can have.
-fn saved_files() -> List<List<u8>?> {
-  names = List.filled_by(6, at => "history.{at + 1}.step") + ["history.index", "journal", "pages"]
-  names.map(name => read_file_bytes("map/{name}"))
 }
 
 fn steps_with_files() -> List<Int> {
@@ -939,16 +913,16 @@ test "forgetting through the newest step is a plain forget, even if it's undone"
   with_four_steps(() => {
     _ = output_of("undo map --through 3")
     expect output_of("forget map --through 4") == ""
-    forgotten = saved_files()
+    forgotten = files_in("map")
     _ = output_of("forget map")
-    expect saved_files() == forgotten and steps_with_files() == []
+    expect files_in("map") == forgotten and steps_with_files() == []
   })
 }
 
 test "forget needs a kept step, and a whole number" with scenarios {
   with_gap_in_steps(() => {
     _ = output_of("forget map --through 1")
-    before = saved_files()
+    before = files_in("map")
     for number in ["0", "1", "4", "6", "99999999999999999999999"] {
       expect run_command("forget map --through {number}")
         == failure(1, "there's no step {number} in the history")
@@ -958,7 +932,7 @@ test "forget needs a kept step, and a whole number" with scenarios {
       expect run_command("forget map --through{option}").exit_code == 2
     }
 
-    expect saved_files() == before
+    expect files_in("map") == before
   })
 }
 
@@ -966,13 +940,13 @@ test "forget needs a kept step, and a whole number" with scenarios {
 test "an undone step isn't forgotten while a later one could be redone" with scenarios {
   with_four_steps(() => {
     _ = output_of("undo map --through 3")
-    before = saved_files()
+    before = files_in("map")
     expect run_command("forget map --through 3") == failure(
       1,
       "step 3 is undone, and the later steps can't be redone without it. "
         + "Redo it first, or forget through a step that's done, or through the newest",
     )
-    expect saved_files() == before
+    expect files_in("map") == before
 
     _ = output_of("redo map")
     _ = output_of("forget map --through 3")
@@ -1001,13 +975,13 @@ test "with a damaged list of steps, only a plain forget works" with scenarios {
     (path, problem) = ("map/history.index", each("corrupt", "missing"))
     if problem == "corrupt" { write_file(path, "rubbish") } else { scenarios.remove_file(path) }
 
-    before = saved_files()
+    before = files_in("map")
     expect run_command("forget map --through 2") == failure(
       3,
       "the history is damaged: the list of steps is {problem}. Use plain `scenery forget`, "
         + "without --through, to drop the whole history and keep the objects",
     )
-    expect saved_files() == before
+    expect files_in("map") == before
     expect output_of("forget map") == "" and output_of("history map") == ""
   })
 }
@@ -1015,7 +989,7 @@ test "with a damaged list of steps, only a plain forget works" with scenarios {
 test "whatever fails, the old steps are all forgotten or none is" with scenarios {
   with_four_steps(() => {
     _ = output_of("undo map")
-    check_all_or_nothing("forget map --through 3", reads: state)
+    check_all_or_nothing("forget map --through 3", reads: state_queries())
   })
 }
 
@@ -1041,19 +1015,11 @@ test "steps that are forgotten only in the journal are gone, and the next change
 
 test "forgetting old steps waits its turn beside another command" with scenarios {
   other = each("remove map 1", "undo map --through 2", "forget map --through 3", "check map")
-  with_four_steps(() => check_concurrent("forget map --through 2", other, reads: state))
+  with_four_steps(() => check_concurrent("forget map --through 2", other, reads: state_queries()))
 }
 
 test "forget's help describes --through" with scenarios {
   with_village(() => { expect output_of("forget --help").contains("--through N") })
-}
-
-// Uses the machine's files, as another program would.
-fn on_disk<T>(action: fn() -> T) -> T { scenarios.main_host().run_function(action) }
-
-fn files_in(folder: Str) -> List<(Text, List<u8>?)> {
-  on_disk(() => io.list_names(system.any_path(folder)))
-    .map(name => (name, read_file_bytes("{folder}/{name}")))
 }
 
 // The ways for a path that led to a/map to lead to b/map.
@@ -1126,13 +1092,9 @@ table Errand | command: Str                 | input: Str = "" {
   check      | "check"
 }
 
-fn state_of(map: Str) -> List<Text> {
-  ["list", "check", "history"].map(query => output_of("{query} {map}"))
-}
-
 // Each store has a twin, which shows what the command does there when nothing interferes.
 fn expect_one_store_used(errand: Errand, interference: Interference, has_journal: Bool) {
-  scenarios.run(main, autostart: false, () => {
+  on_new_machine(() => {
     for (map, count) in [("a/map", 3), ("a/twin", 3), ("b/map", 4), ("b/twin", 4)] {
       _ = output_of("init {map}")
       _ = output_of("add {map}", signs(1, count, 10 * count))
@@ -1184,7 +1146,7 @@ test "that holds at every file operation of each command" with scenarios {
 test "a change that waits for its input or its turn keeps to the folder that it began with"
     with scenarios {
   (errand, relocation) = (each(Errand.add, :move, :place, :remove), each(Relocation.all))
-  scenarios.run(main, autostart: false, () => {
+  on_new_machine(() => {
     for map in ["a/map", "b/map"] {
       _ = output_of("init {map}")
       _ = output_of("add {map}", signs(1, 3, 10))
@@ -1209,7 +1171,7 @@ test "a change that waits for its input or its turn keeps to the folder that it 
 }
 
 test "with no store, a bad line or no selection is still what's reported" with scenarios {
-  scenarios.run(main, autostart: false, () => {
+  on_new_machine(() => {
     expect run_command("add map", input: "barn\n").exit_code == 1
     expect run_command("remove map").exit_code == 2
     expect run_command("remove map 1") == failure(3, `"map/pages": no such file or folder`)
@@ -1217,7 +1179,7 @@ test "with no store, a bad line or no selection is still what's reported" with s
 }
 
 test "init uses just one folder too" with scenarios {
-  scenarios.run(main, autostart: false, () => {
+  on_new_machine(() => {
     for site in ["a", "b", "twin"] { write_file("{site}/map/notes.txt", "") }
     bare = files_in("twin/map")
     _ = output_of("init twin/map")
@@ -1259,10 +1221,10 @@ fn cut_short(line_number: Int) -> CommandResult {
 
 test "a listing that's cut within an id or a corner is refused" with scenarios {
   with_gap_in_steps(() => {
-    before = saved_files()
+    before = files_in("map")
     expect run_command("remove map --stdin", input: "4 15,0,0 16,1,1\n5") == cut_short(2)
     expect run_command("place map", input: "1 0,0,0 10,10,1") == cut_short(1)
-    expect saved_files() == before
+    expect files_in("map") == before
     expect output_of("move map --stdin --by 0,1,0", "1 4\r\n5\r\n")
       == "moved 3, re-filed 0, changed 1 page\n"
   })
@@ -1281,12 +1243,13 @@ test "wherever input is cut within a line, nothing changes" with scenarios {
   input = whole[..each(0..=whole.size)]
   with_village(() => {
     if command == "add map" { _ = output_of("remove map 1 2") }
-    before = saved_files()
+    before = files_in("map")
     result = run_command(command, input: input)
     if input.is_empty() or input.ends_with("\n") {
       expect result.exit_code == 0
     } else {
-      expect result == cut_short(input.count(byte => byte == '\n') + 1) and saved_files() == before
+      expect result == cut_short(input.count(byte => byte == '\n') + 1)
+        and files_in("map") == before
     }
   })
 }
@@ -1300,7 +1263,7 @@ test "a line that's refused is reported before a later cut" with scenarios {
 }
 
 test "init refuses a folder that has a CAD model named like a step" with scenarios {
-  scenarios.run(main, autostart: false, () => {
+  on_new_machine(() => {
     write_file("cad/history.2024.step", "my model\n")
     before = files_in("cad")
     expect run_command("init cad") == failure(3, `"cad/history.2024.step": it already exists`)
@@ -1327,7 +1290,7 @@ test "init leaves every file as it was, and refuses just the names that a store 
     with scenarios {
   belongings = [each(Belonging.all), each(Belonging.all)]
   contents = each("", "mine\n")
-  scenarios.run(main, autostart: false, () => {
+  on_new_machine(() => {
     for belonging in belongings { write_file("map/{belonging.file}", contents) }
     before = files_in("map")
     result = run_command("init map")
@@ -1421,7 +1384,7 @@ test "an option that takes a value is refused if it's repeated, even with the sa
     with scenarios {
   (aim, lens) = ("--from 0,0,0 --toward 1,0,0", "--fov 50 --aspect 2 --near 1 --far 9")
   with_four_steps(() => {
-    before = saved_files()
+    before = files_in("map")
     for (command, option, values) in [
       ("forget map --through 1", "--through", ["1", "4"]),
       ("undo map --through 1", "--through", ["1", "4"]),
@@ -1439,7 +1402,7 @@ test "an option that takes a value is refused if it's repeated, even with the sa
       for repeat in values.flat_map(value => ["{option} {value}", "{option}={value}"]) {
         result = run_command("{command} {repeat}")
         expect result.exit_code == 2 and result.stderr.contains("{option} was given twice")
-        expect result.stdout == "" and saved_files() == before
+        expect result.stdout == "" and files_in("map") == before
       }
     }
   })
