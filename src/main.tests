@@ -8,22 +8,18 @@ import ./end_to_end/machine {
   copy_store, failure, files_in, ids_in, leave_journal, leave_room, on_disk, output_of, saved_pages,
   state_of, state_queries,
 }
+import ./end_to_end/stores {
+  reshaped, signs, six_boxes, village, with_four_steps, with_gap_in_steps, with_road, with_store,
+  with_village,
+}
 
 pub fn on_new_machine(scene: fn()) { scenarios.run(main, autostart: false, scene) }
 
-const village = """
-  # a sign, a barn and a bridge
-  1 10,0,4 10.2,2.5,5
-  2 40,0,-30 60,9,-18
-  3 100,0,-6 400,12,6
-
-  """
-
-fn with_village(scene: fn()) {
+test "init prints nothing, and add says how many objects and pages it changed" with scenarios {
+  (objects, count) = each((village, 3), (six_boxes, 6))
   on_new_machine(() => {
     expect run_command("init map") == CommandResult {}
-    expect output_of("add map", village) == "added 3, changed 3 pages\n"
-    scene()
+    expect output_of("add map", objects) == "added {count}, changed 3 pages\n"
   })
 }
 
@@ -67,12 +63,9 @@ test "all the ids on one line are selected" with scenarios {
   })
 }
 
-// Adds six boxes, moves some of them twice, and removes the last two.
-fn with_four_steps(scene: fn()) {
-  on_new_machine(() => {
-    _ = output_of("init map")
-    boxes = List.filled_by(6, at => "{at + 1} {5 * at},0,0 {5 * at + 1},1,1\n").join("")
-    expect output_of("add map", boxes) == "added 6, changed 3 pages\n"
+test "lines of ids and saved listings select, and a bad line or id refuses them all"
+    with scenarios {
+  with_store(six_boxes, () => {
     expect output_of("move map --stdin --by 0,0,1", "1 2 3\n")
       == "moved 3, re-filed 0, changed 1 page\n"
     saved = "# saved before the move\n1 0,0,0 1,1,1 2\n\n4 15,0,0 16,1,1\n"
@@ -85,13 +78,8 @@ fn with_four_steps(scene: fn()) {
     expect output_of("remove map --stdin", "5\t6  5\n") == "removed 2, changed 2 pages\n"
     expect output_of("list map").lines()
       == ["1 0,2,1 1,3,2", "2 5,0,1 6,1,2", "3 10,0,1 11,1,2", "4 15,2,0 16,3,1"]
-    scene()
+    expect output_of("history map").lines().size == 4
   })
-}
-
-test "lines of ids and saved listings select, and a bad line or id refuses them all"
-    with scenarios {
-  with_four_steps(() => { expect output_of("history map").lines().size == 4 })
 }
 
 test "show and check say how objects are filed" with scenarios {
@@ -154,22 +142,14 @@ const gantry = """
 
   """
 
-fn with_gantry(scene: fn()) {
-  on_new_machine(() => {
-    _ = output_of("init map")
-    _ = output_of("add map", gantry)
-    scene()
-  })
-}
-
 test "list and view print in order of id, however large" with scenarios {
-  with_gantry(() => {
+  with_store(gantry, () => {
     expect output_of(each("list map", "view map --from 0,1,0 --toward 1,1,0")) == gantry
   })
 }
 
 test "boxes that are equally near along a ray come in order of id" with scenarios {
-  with_gantry(() => {
+  with_store(gantry, () => {
     expect output_of("ray map --from 0,1,0.5 --toward 1,1,0.5").lines() == [
       "9223372036854775807 9,0,0 11,2,1 9",
       "4 10,0,0 400,2,1 10",
@@ -215,26 +195,8 @@ test "by default, a view is 60 degrees high, 16 by 9, and from 0.1 to 1,000 m de
     "100,57.7,0", "100,57.8,0", "100,0,102.6", "100,0,102.7", "0.1,0,0", "0.099,0,0", "1000,0,0",
     "1000.001,0,0",
   ]
-  on_new_machine(() => {
-    _ = output_of("init map")
-    _ = output_of("add map", List.filled_by(8, at => "{at + 1} {spots[at]} {spots[at]}\n").join(""))
+  with_store(List.filled_by(8, at => "{at + 1} {spots[at]} {spots[at]}\n").join(""), () => {
     expect ids_in(output_of("view map --from 0,0,0 --toward 1,0,0")) == ["1", "3", "5", "7"]
-  })
-}
-
-// Returns lines for signs that stand `spacing` metres apart.
-fn signs(first_id: Int, count: Int, spacing: Int) -> Text {
-  List
-    .filled_by(count, at => "{first_id + at} {at * spacing},0,0 {at * spacing + 1},2,1\n")
-    .join("")
-}
-
-// The signs fill several pages of both trees.
-fn with_road(scene: fn()) {
-  on_new_machine(() => {
-    _ = output_of("init map")
-    _ = output_of("add map", signs(0, 200, 50))
-    scene()
   })
 }
 
@@ -297,9 +259,7 @@ test "a command acts on just the ids that were selected, or refuses and changes 
   gap: Gap,
   removes: Bool,
 ) with scenarios {
-  on_new_machine(() => {
-    _ = output_of("init map")
-    _ = output_of("add map", signs(0, 12, 50))
+  with_store(signs(0, 12, 50), () => {
     before = saved_pages()
     result = run_command(
       if removes { "remove map --stdin" } else { "move map --stdin --by 0,0,1" },
@@ -342,16 +302,6 @@ test "whatever fails, so has a group that's re-filed and grows the root" with sc
     )
   )
 }
-
-// The first sign grows in its cube, the second turns, the third grows out of its cube, and the last
-// goes far enough to grow the root. They start on different pages.
-const reshaped = """
-  0 0,0,0 3,6,3
-  70 3500,0,0 3500.2,2,1.4
-  130 6500,0,0 6900,12,20
-  199 9950,0,90000 9951,2,90001
-
-  """
 
 test "whatever fails, a group that's turned or scaled is placed entirely or not at all"
     with scenarios {
@@ -483,10 +433,8 @@ const foreign_journal =
   "the journal doesn't belong to this page file, so move the journal away if a backup was restored"
 
 test "no command mixes a restored backup with the journal of later work" with scenarios {
-  on_new_machine(() => {
-    road = signs(1, 2000, 10)
-    _ = output_of("init map")
-    _ = output_of("add map", road)
+  road = signs(1, 2000, 10)
+  with_store(road, () => {
     backup = saved_pages()
     copy_store("map", "backup")
     _ = output_of("move map --stdin --by 0,0,1", road)
@@ -859,16 +807,6 @@ test "however little room is left, history says whether a command happened" with
     leave_room(1 << 20)
     _ = output_of("add map")
     expect read_file_bytes("map/journal") is none and state_of("map") == seen
-  })
-}
-
-// Leaves steps 1 and 2 done, and step 5 undone.
-fn with_gap_in_steps(scene: fn()) {
-  with_four_steps(() => {
-    _ = output_of("undo map --through 3")
-    _ = output_of("place map", "1 0,0,1 1,1,2\n5 20,0,3 21,1,4\n")
-    expect output_of("undo map") == "undid 5 place 1\n"
-    scene()
   })
 }
 
