@@ -4,6 +4,7 @@ import sim
 import server/scenarios {
   CommandResult, check_all_or_nothing, check_concurrent, read_file_bytes, run_command, write_file,
 }
+import ./end_to_end/errands { Errand, errand_ids }
 import ./end_to_end/machine {
   copy_store, failure, files_in, ids_in, leave_journal, leave_room, on_disk, output_of, saved_pages,
   state_of, state_queries,
@@ -467,31 +468,19 @@ test "no command mixes a restored backup with the journal of later work" with sc
   })
 }
 
-table Concurrent | arguments: Str                             | input: Str {
-  nudge          | "move map 0 199 --by 1,0,0"                | ""
-  carry          | "move map 0 100 --by 0,0,9000"             | ""
-  place          | "place map"                                | reshaped
-  add            | "add map"                                  | "200 0,0,0 1,2,1\n201 9000,0,0 9001,2,1\n"
-  remove         | "remove map 0 150"                         | ""
-  undo           | "undo map"                                 | ""
-  redo           | "redo map"                                 | ""
-  forget         | "forget map"                               | ""
-  forget_old     | "forget map --through 1"                   | ""
-  history        | "history map"                              | ""
-  pick           | "ray map --from -5,1,0.5 --toward 0,1,0.5" | ""
-}
+// Each pair is slow to try. The errands that are left out take their turns just as `ray` and `undo`
+// do.
+type Rival = Errand where it is not :list | :check | :undo_all
 
-test "two commands at once act as if one ran after the other" (
-  first: Concurrent,
-  second: Concurrent,
-) with scenarios {
+test "two commands at once act as if one ran after the other" (first: Rival, second: Rival)
+    with scenarios {
   set_time_limit(300s)
   with_road(() => {
     _ = output_of("move map 0 --by 0,1,0")
     _ = output_of("undo map")
     check_concurrent(
-      first.arguments,
-      second.arguments,
+      first.arguments("map"),
+      second.arguments("map"),
       reads: state_queries(),
       first_input: first.input,
       second_input: second.input,
@@ -995,12 +984,12 @@ fn make_links() {
   })
 }
 
-fn Interference.run(self, command: Str, input: Str = "") -> CommandResult {
+fn Interference.run(self, arguments: Str, input: Str = "") -> CommandResult {
   make_links()
   (result, swapped) = sim.pause_at_file_operation(
     @before,
     1m,
-    () => run_command("{command} {@relocation.path}", input: input),
+    () => run_command(arguments, input: input),
     caller => {
       @relocation.swap()
       if @kills { sim.kill(caller) }
@@ -1015,27 +1004,18 @@ fn Interference.run(self, command: Str, input: Str = "") -> CommandResult {
   result
 }
 
-table Errand | command: Str                 | input: Str = "" {
-  add        | "add"                        | "9 0,0,0 1,1,1\n"
-  move       | "move --stdin --by 0,0,9000" | "1 2\n"
-  place      | "place"                      | "1 0,0,0 9,9,9\n"
-  remove     | "remove --stdin"             | "1 2\n"
-  undo       | "undo --through 1"
-  redo       | "redo"
-  forget     | "forget"
-  forget_old | "forget --through 1"
-  list       | "list"
-  ray        | "ray --from 0,1,0 --toward 1,1,0"
-  history    | "history"
-  check      | "check"
+// Besides the signs that the errands need, the store has some from id 1 to tell it from another.
+fn make_errand_store(map: Str, extra_count: Int) {
+  needed = errand_ids.map(id => signs(id, 1, 0)).join("")
+  _ = output_of("init {map}")
+  _ = output_of("add {map}", needed + signs(1, extra_count, 40))
 }
 
 // Each store has a twin, which shows what the command does there when nothing interferes.
 fn expect_one_store_used(errand: Errand, interference: Interference, has_journal: Bool) {
   on_new_machine(() => {
-    for (map, count) in [("a/map", 3), ("a/twin", 3), ("b/map", 4), ("b/twin", 4)] {
-      _ = output_of("init {map}")
-      _ = output_of("add {map}", signs(1, count, 10 * count))
+    for (map, count) in [("a/map", 1), ("a/twin", 1), ("b/map", 2), ("b/twin", 2)] {
+      make_errand_store(map, count)
       _ = output_of("remove {map} {count}")
       if has_journal { leave_journal("undo {map}") } else { _ = output_of("undo {map}") }
     }
@@ -1043,11 +1023,11 @@ fn expect_one_store_used(errand: Errand, interference: Interference, has_journal
     sites = ["a", "b"]
     files = sites.map(site => files_in("{site}/map"))
     states = sites.map(site => state_of("{site}/map"))
-    result = interference.run(errand.command, errand.input)
+    result = interference.run(errand.arguments(interference.relocation.path), errand.input)
 
     var is_explained = false
     for at, site in sites {
-      answer = CommandResult { stdout: output_of("{errand.command} {site}/twin", errand.input) }
+      answer = CommandResult { stdout: output_of(errand.arguments("{site}/twin"), errand.input) }
       (found, wanted) = (state_of("{site}/map"), state_of("{site}/twin"))
       is_whole = if interference.kills and result.exit_code != 0 {
         found == wanted or found == states[at]
@@ -1083,17 +1063,13 @@ test "that holds at every file operation of each command" with scenarios {
 
 test "a change that waits for its input or its turn keeps to the folder that it began with"
     with scenarios {
-  (errand, relocation) = (each(Errand.add, :move, :place, :remove), each(Relocation.all))
+  (errand, relocation) = (each(Errand.add, :carry, :place, :remove), each(Relocation.all))
   on_new_machine(() => {
-    for map in ["a/map", "b/map"] {
-      _ = output_of("init {map}")
-      _ = output_of("add {map}", signs(1, 3, 10))
-    }
-
+    for map in ["a/map", "b/map"] { make_errand_store(map, 0) }
     make_links()
     untouched = files_in("b/map")
     lock = on_disk(() => io.lock("a/map/"))
-    change = scenarios.start_command("{errand.command} {relocation.path}")
+    change = scenarios.start_command(errand.arguments(relocation.path))
     change.type_text(errand.input)
     waits_for_input = each(true, false)
     if not waits_for_input { change.close_input() }
@@ -1123,8 +1099,8 @@ test "init uses just one folder too" with scenarios {
     _ = output_of("init twin/map")
     made = files_in("twin/map")
 
-    before = each(1..=max_operations)
-    expect Interference { relocation: each(Relocation.all), before, kills: false }.run("init")
+    (before, relocation) = (each(1..=max_operations), each(Relocation.all))
+    expect Interference { relocation, before, kills: false }.run("init {relocation.path}")
       == CommandResult {}
     found = (files_in("a/map"), files_in("b/map"))
     expect found == (made, bare) or found == (bare, made)
