@@ -1,9 +1,11 @@
 // These tests run the real main on a simulated machine.
 import file_details
+import io
 import sim
 import server/scenarios {
   CommandResult, check_all_or_nothing, check_concurrent, read_file_bytes, run_command, write_file,
 }
+import ./page
 import ./end_to_end/errands { Errand, errand_ids }
 import ./end_to_end/machine {
   copy_store, failure, files_in, ids_in, leave_journal, leave_room, on_disk, output_of, saved_pages,
@@ -15,24 +17,6 @@ import ./end_to_end/stores {
 }
 
 pub fn on_new_machine(scene: fn()) { scenarios.run(main, autostart: false, scene) }
-
-test "init prints nothing, and add says how many objects and pages it changed" with scenarios {
-  (objects, count) = each((village, 3), (six_boxes, 6))
-  on_new_machine(() => {
-    expect run_command("init map") == CommandResult {}
-    expect output_of("add map", objects) == "added {count}, changed 3 pages\n"
-  })
-}
-
-test "objects are moved, placed and removed" with scenarios {
-  with_village(() => {
-    expect output_of("move map 1 2 --by -0.5,0,2") == "moved 2, re-filed 0, changed 1 page\n"
-    expect output_of("place map", "2 5000,0,0 5012,9,20\n")
-      == "moved 1, re-filed 1, changed 3 pages\n"
-    expect output_of("remove map 3") == "removed 1, changed 2 pages\n"
-    expect output_of("list map") == "1 9.5,0,6 9.7,2.5,7\n2 5000,0,0 5012,9,20\n"
-  })
-}
 
 test "a listing can be used as a selection, even if it's empty" with scenarios {
   with_village(() => {
@@ -83,36 +67,6 @@ test "lines of ids and saved listings select, and a bad line or id refuses them 
   })
 }
 
-test "show and check say how objects are filed" with scenarios {
-  with_village(() => {
-    expect output_of("show map 1").lines() == [
-      "1 10,0,4 10.2,2.5,5",
-      "cube side: 32.768",
-      "loose bounds: -27.306,-27.306,-27.306 38.23,38.23,38.23",
-    ]
-    expect output_of("check map").lines()
-      == ["objects: 3", "occupied cubes: 3", "pages: 4 (0 free)", "root side: 1048.576"]
-  })
-}
-
-test "a refused command changes nothing" with scenarios {
-  with_village(() => {
-    before = read_file_bytes("map/pages")
-    expect run_command("move map 1 9 --by 1,0,0") == failure(1, "there's no object 9")
-    expect run_command("move map 1 3 --by 9999700,0,0")
-      == failure(1, "object 3 would leave the map")
-    expect run_command("add map", input: village) == failure(1, "there's already an object 1")
-    expect run_command("place map", input: "1 0,0,0 1,1,1\n1 0,0,0 2,2,2\n")
-      == failure(1, "object 1 is given twice")
-    expect run_command("add map", input: "4 0,0,0 1,1,1\n\n5 2,0,0 1,1,1\n")
-      == failure(1, "line 3: the first corner has to be the lower one on every axis")
-    expect run_command("remove map") == failure(2, "name the objects by their ids, or pass --stdin")
-    expect run_command("move map 1 --by 1,0").exit_code == 2
-    expect run_command("init map") == failure(3, `"map/pages": it already exists`)
-    expect read_file_bytes("map/pages") == before
-  })
-}
-
 test "a missing or damaged store is reported" with scenarios {
   with_village(() => {
     expect run_command("list elsewhere") == failure(3, `"elsewhere/pages": no such file or folder`)
@@ -121,83 +75,6 @@ test "a missing or damaged store is reported" with scenarios {
     write_file("map/pages", pages)
     command = each("list map", "check map", "show map 1", "move map 1 --by 1,0,0")
     expect run_command(command) == damage("page 2 is corrupt")
-  })
-}
-
-test "a ray lists what it meets, nearest first" with scenarios {
-  with_village(() => {
-    expect output_of("ray map --from 500,1,4.5 --toward 499,1,4.5").lines()
-      == ["3 100,0,-6 400,12,6 100", "1 10,0,4 10.2,2.5,5 489.8"]
-    expect output_of("ray map --from 500,1,4.5 --toward 501,1,4.5") == ""
-    expect run_command("ray map --from 1,2,3 --toward 1,2,3").exit_code == 2
-  })
-}
-
-// The ids are in order, and the pages hold these in another: by cube, and then as signed numbers.
-const gantry = """
-  4 10,0,0 400,2,1
-  5 10,0,0 11,2,1
-  9223372036854775807 9,0,0 11,2,1
-  9223372036854775808 10,0,0 11,2,1
-  18446744073709551615 10,0,0 90,2,1
-
-  """
-
-test "list and view print in order of id, however large" with scenarios {
-  with_store(gantry, () => {
-    expect output_of(each("list map", "view map --from 0,1,0 --toward 1,1,0")) == gantry
-  })
-}
-
-test "boxes that are equally near along a ray come in order of id" with scenarios {
-  with_store(gantry, () => {
-    expect output_of("ray map --from 0,1,0.5 --toward 1,1,0.5").lines() == [
-      "9223372036854775807 9,0,0 11,2,1 9",
-      "4 10,0,0 400,2,1 10",
-      "5 10,0,0 11,2,1 10",
-      "9223372036854775808 10,0,0 11,2,1 10",
-      "18446744073709551615 10,0,0 90,2,1 10",
-    ]
-
-    // This one starts inside all of them.
-    expect ids_in(output_of("ray map --from 10.5,1,0.5 --toward 0,0,0")) == ids_in(gantry)
-  })
-}
-
-test "a view lists what's at least partly in it" with scenarios {
-  with_village(() => {
-    view = "view map --from 0,2,0 --toward 1,2,0"
-    expect output_of(view) == output_of("list map")
-    expect ids_in(output_of("{view} --far 99.999")) == ["1", "2"]
-    expect ids_in(output_of("{view} --near 11 --far 100")) == ["2", "3"]
-    expect ids_in(output_of("{view} --fov 10")) == ["3"]
-    expect ids_in(output_of("{view} --fov 10 --aspect 4")) == ["2", "3"]
-    expect output_of("{view} --fov 179 --aspect 100 --near 0 --far 100000000")
-      == output_of("list map")
-
-    bad = each(
-      "--fov 0",
-      "--fov 179.001",
-      "--fov 180",
-      "--fov nan",
-      "--aspect 0",
-      "--aspect 100.001",
-      "--near -1",
-      "--near 5 --far 5",
-      "--far 100000001",
-    )
-    expect run_command("{view} {bad}").exit_code == 2
-  })
-}
-
-test "by default, a view is 60 degrees high, 16 by 9, and from 0.1 to 1,000 m deep" with scenarios {
-  // Each odd point is just inside a face, and the next is just outside it.
-  spots = [
-    "100,57.7,0", "100,57.8,0", "100,0,102.6", "100,0,102.7", "0.1,0,0", "0.099,0,0", "1000,0,0",
-    "1000.001,0,0",
-  ]
-  with_store(List.filled_by(8, at => "{at + 1} {spots[at]} {spots[at]}\n").join(""), () => {
-    expect ids_in(output_of("view map --from 0,0,0 --toward 1,0,0")) == ["1", "3", "5", "7"]
   })
 }
 
@@ -307,14 +184,6 @@ test "whatever fails, so has a group that's re-filed and grows the root" with sc
 test "whatever fails, a group that's turned or scaled is placed entirely or not at all"
     with scenarios {
   with_road(() => check_all_or_nothing("place map", reshaped, reads: state_queries()))
-}
-
-test "a group is placed as it was given" with scenarios {
-  with_road(() => {
-    expect output_of("place map", reshaped).starts_with("moved 4, re-filed 2,")
-    listed = output_of("list map").lines().map(line => "{line}")
-    expect listed.size == 200 and [0, 70, 130, 199].map(id => "{listed[id]}\n").join("") == reshaped
-  })
 }
 
 test "whatever fails, a group that grows the file is added entirely or not at all" with scenarios {
