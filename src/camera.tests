@@ -157,7 +157,7 @@ fn in_picture(camera: Camera, across: F64, above: F64, depth: F64) -> Point {
 }
 
 // Random boxes are seldom this close to the view's surface.
-test "so it does for small boxes at its faces, edges and corners, with any lens" (
+test "the view agrees with a renderer on small boxes at its faces, edges and corners, with any lens" (
   seed: u64,
   scale: Scale,
 ) {

@@ -171,7 +171,8 @@ test "whatever fails, a nudged group has moved entirely or stayed put" with scen
   with_road(() => check_all_or_nothing("move map 0 100 199 --by 1,0,0", reads: state_queries()))
 }
 
-test "whatever fails, so has a group that's re-filed and grows the root" with scenarios {
+test "whatever fails, a group that's re-filed and grows the root has moved entirely or stayed put"
+    with scenarios {
   with_road(
     () => check_all_or_nothing(
       "move map --stdin --by 0,0,90000",
@@ -582,7 +583,8 @@ test "steps aren't applied if an object is present, absent or elsewhere" with sc
   })
 }
 
-test "nor if an object changed between two of them, or since they were undone" with scenarios {
+test "steps aren't applied if an object changed between two of them, or since they were undone"
+    with scenarios {
   with_village(() => {
     _ = output_of("move map 1 --by 1,0,0")
     is_undone = each(false, true)
@@ -919,7 +921,8 @@ test "a command uses just one store, however folders or links move and even if i
   expect_one_store_used(errand, interference, has_journal)
 }
 
-test "that holds at every file operation of each command" with scenarios {
+test "each command uses just one store, whichever file operation its folder is swapped before"
+    with scenarios {
   set_time_limit(120s)
   interference = Interference {
     relocation: :folder,
@@ -961,7 +964,7 @@ test "with no store, a bad line or no selection is still what's reported" with s
   })
 }
 
-test "init uses just one folder too" with scenarios {
+test "init uses just one folder, however folders or links move" with scenarios {
   on_new_machine(() => {
     for site in ["a", "b", "twin"] { write_file("{site}/map/notes.txt", "") }
     bare = files_in("twin/map")

@@ -28,7 +28,7 @@ test "a comment in a Czech code page is skipped" {
   expect read_object(concat(["# stodola u ", [0xf8], "eky"])) is none
 }
 
-test "so is a comment with any bytes at all" (comment: List<u8>) {
+test "a comment with any bytes at all is skipped" (comment: List<u8>) {
   line = concat([each("#", " \t#"), comment])
   expect read_object(line) is none and read_ids(line).is_empty()
 }

@@ -169,7 +169,7 @@ test "no part of a damaged journal is applied" {
   expect io.read("map/pages") == before
 }
 
-test "nor is a journal with a changed bit in any page, and a reader doesn't go around it" {
+test "a journal with a changed bit in any page isn't applied, and a reader doesn't go around it" {
   create("map", [marked(1), marked(2)])
   before = io.read("map/pages")
   interrupt_change()
@@ -187,7 +187,7 @@ fn overwrite_journal(position: Int, image: [u8]) {
   Fs.files["map/journal"][position * page_size..(position + 1) * page_size].copy_from(image)
 }
 
-test "nor is a journal that has one of its pages in another's place" {
+test "a journal that has one of its pages in another's place is corrupt" {
   create("map", [marked(1), marked(2)])
   interrupt_change()
   overwrite_journal(3, journal_image(2))

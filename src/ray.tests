@@ -25,7 +25,12 @@ test "a ray touches just the boxes that it passes through" (
   }
 }
 
-test "the same goes for the whole map" (origin: Corner, target: Corner, a: Corner, b: Corner) {
+test "a ray touches just the boxes that it passes through, anywhere on the map" (
+  origin: Corner,
+  target: Corner,
+  a: Corner,
+  b: Corner,
+) {
   expect_right_answer(origin, target, box_between(a, b))
   expect_right_answer(origin, target, box_between(target, target))
 }
