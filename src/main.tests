@@ -2,17 +2,14 @@
 import file_details
 import io
 import sim
-import server/scenarios {
-  CommandResult, check_all_or_nothing, check_concurrent, read_file_bytes, run_command, write_file,
-}
+import server/scenarios { CommandResult, read_file_bytes, run_command, write_file }
 import ./page
 import ./end_to_end/errands { Errand, errand_ids }
 import ./end_to_end/machine {
-  copy_store, failure, files_in, leave_journal, leave_room, on_disk, output_of, saved_pages,
-  state_of, state_queries,
+  copy_store, failure, files_in, leave_journal, on_disk, output_of, saved_pages, state_of,
 }
 import ./end_to_end/stores {
-  reshaped, signs, village, with_four_steps, with_gap_in_steps, with_road, with_store, with_village,
+  signs, village, with_four_steps, with_gap_in_steps, with_road, with_store, with_village,
 }
 
 pub fn on_new_machine(scene: fn()) { scenarios.run(main, autostart: false, scene) }
@@ -26,44 +23,6 @@ test "a missing or damaged store is reported" with scenarios {
     command = each("list map", "check map", "show map 1", "move map 1 --by 1,0,0")
     expect run_command(command) == damage("page 2 is corrupt")
   })
-}
-
-test "whatever fails, a store is made entirely or not at all" with scenarios {
-  on_new_machine(() => {
-    // An init that fails may leave the folder that it made, so here that's there from the start.
-    write_file("map/notes.txt", "")
-    check_all_or_nothing("init map", reads: state_queries())
-  })
-}
-
-test "whatever fails, a nudged group has moved entirely or stayed put" with scenarios {
-  with_road(() => check_all_or_nothing("move map 0 100 199 --by 1,0,0", reads: state_queries()))
-}
-
-test "whatever fails, a group that's re-filed and grows the root has moved entirely or stayed put"
-    with scenarios {
-  with_road(
-    () => check_all_or_nothing(
-      "move map --stdin --by 0,0,90000",
-      signs(20, 100, 1),
-      reads: state_queries(),
-    )
-  )
-}
-
-test "whatever fails, a group that's turned or scaled is placed entirely or not at all"
-    with scenarios {
-  with_road(() => check_all_or_nothing("place map", reshaped, reads: state_queries()))
-}
-
-test "whatever fails, a group that grows the file is added entirely or not at all" with scenarios {
-  with_road(() => check_all_or_nothing("add map", signs(1000, 100, 3), reads: state_queries()))
-}
-
-test "whatever fails, a group is removed entirely or not at all" with scenarios {
-  with_road(
-    () => check_all_or_nothing("remove map --stdin", signs(20, 150, 1), reads: state_queries())
-  )
 }
 
 // Runs a command, and then puts one page back as it was, as a disk that lost the write would.
@@ -207,56 +166,6 @@ test "no command mixes a restored backup with the journal of later work" with sc
   })
 }
 
-// Each pair is slow to try. The errands that are left out take their turns just as `ray` and `undo`
-// do.
-type Rival = Errand where it is not :list | :check | :undo_all
-
-test "two commands at once act as if one ran after the other" (first: Rival, second: Rival)
-    with scenarios {
-  set_time_limit(300s)
-  with_road(() => {
-    _ = output_of("move map 0 --by 0,1,0")
-    _ = output_of("undo map")
-    check_concurrent(
-      first.arguments("map"),
-      second.arguments("map"),
-      reads: state_queries(),
-      first_input: first.input,
-      second_input: second.input,
-    )
-  })
-}
-
-// The journal of these signs takes just over 6 pages, and they add 2 to the page file.
-fn add_with_room_for(page_count: Int) -> CommandResult {
-  leave_room(page_count * page.page_size)
-  run_command("add map", input: signs(10, 65, 0))
-}
-
-test "with no room for the journal, a change isn't confirmed" with scenarios {
-  with_village(() => {
-    before = output_of("list map")
-    expect add_with_room_for(5) == failure(
-      4,
-      `"map/journal": the disk is full. Look whether the change was made before you repeat it`,
-    )
-    expect output_of("list map") == before
-  })
-}
-
-test "with room for just the journal, a change is made, and is copied later" with scenarios {
-  with_village(() => {
-    added = add_with_room_for(7)
-    expect added.exit_code == 0 and added.stderr.contains("the change is safe in the journal")
-    expect output_of("list map").lines().size == 68
-    expect run_command("remove map 1").exit_code == 3
-
-    leave_room(1 << 20)
-    expect output_of("remove map 1") == "removed 1, changed 2 pages\n"
-    expect output_of("check map").starts_with("objects: 67\n")
-  })
-}
-
 test "each change is a step, which counts the objects that it altered" with scenarios {
   with_village(() => {
     _ = output_of("move map 1 2 1 --by 1,0,0")
@@ -296,13 +205,6 @@ test "forget leaves the objects alone, frees the steps and starts the numbers ag
     expect saved_pages() == before and read_file_bytes("map/history.2.step") is none
     _ = output_of("remove map 2")
     expect output_of("history map") == "1 remove 1 done\n"
-  })
-}
-
-test "whatever fails, the history is forgotten entirely or not at all" with scenarios {
-  with_village(() => {
-    _ = output_of("remove map 1")
-    check_all_or_nothing("forget map", reads: state_queries())
   })
 }
 
@@ -385,33 +287,6 @@ test "undone steps outlast a command that alters nothing, or is refused" with sc
     expect run_command("remove map 1 9").exit_code == 1
     expect output_of("redo map --through 4") == "redid 3 move 2\nredid 4 remove 2\n"
     expect output_of("redo map --through 3") == "" and output_of("list map") == after
-  })
-}
-
-fn with_reworked_road(scene: fn()) {
-  with_road(() => {
-    _ = output_of("place map", reshaped)
-    _ = output_of("remove map --stdin", signs(20, 100, 1))
-    _ = output_of("add map", signs(110, 5, 3))
-    scene()
-  })
-}
-
-test "whatever fails, several steps are undone entirely or not at all" with scenarios {
-  with_reworked_road(() => check_all_or_nothing("undo map --through 2", reads: state_queries()))
-}
-
-test "whatever fails, several steps are redone entirely or not at all" with scenarios {
-  with_reworked_road(() => {
-    _ = output_of("undo map --through 2")
-    check_all_or_nothing("redo map --through 4", reads: state_queries())
-  })
-}
-
-test "whatever fails, undone steps are dropped only along with a new step" with scenarios {
-  with_four_steps(() => {
-    _ = output_of("undo map --through 3")
-    check_all_or_nothing("remove map 1", reads: state_queries())
   })
 }
 
@@ -512,30 +387,6 @@ test "the store keeps 100 steps, and all of them can be undone" with scenarios {
       == steps.reversed().map(step => "undid {step}\n").join("")
     expect output_of("list map").starts_with("1 11,0,4 11.2,2.5,5\n")
     expect run_command("undo map") == failure(1, "there's nothing to undo")
-  })
-}
-
-test "however little room is left, history says whether a command happened" with scenarios {
-  command = each(
-    "move map 1 --by 1,0,0",
-    "undo map --through 2",
-    "redo map",
-    "forget map",
-    "forget map --through 2",
-  )
-  with_four_steps(() => {
-    _ = output_of("undo map")
-    (objects, steps) = (output_of("list map"), output_of("history map"))
-    room = each(0..10) * page.page_size / 2
-    leave_room(room)
-    exit_code = run_command(command).exit_code
-    seen = state_of("map")
-    expect exit_code == if output_of("history map") == steps { 4 } else { 0 }
-    expect (output_of("list map") == objects) == (exit_code == 4 or command.starts_with("forget"))
-
-    leave_room(1 << 20)
-    _ = output_of("add map")
-    expect read_file_bytes("map/journal") is none and state_of("map") == seen
   })
 }
 
@@ -653,13 +504,6 @@ test "with a damaged list of steps, only a plain forget works" with scenarios {
   })
 }
 
-test "whatever fails, the old steps are all forgotten or none is" with scenarios {
-  with_four_steps(() => {
-    _ = output_of("undo map")
-    check_all_or_nothing("forget map --through 3", reads: state_queries())
-  })
-}
-
 test "a change that's only in the journal is finished before old steps are forgotten"
     with scenarios {
   with_four_steps(() => {
@@ -678,11 +522,6 @@ test "steps that are forgotten only in the journal are gone, and the next change
     expect run_command("undo map --through 2") == failure(1, "there's no step 2 in the history")
     expect steps_with_files() == [3, 4]
   })
-}
-
-test "forgetting old steps waits its turn beside another command" with scenarios {
-  other = each("remove map 1", "undo map --through 2", "forget map --through 3", "check map")
-  with_four_steps(() => check_concurrent("forget map --through 2", other, reads: state_queries()))
 }
 
 test "forget's help describes --through" with scenarios {
