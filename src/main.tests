@@ -7,10 +7,9 @@ import ./page
 import ./end_to_end/errands { Errand, errand_ids }
 import ./end_to_end/machine {
   copy_store, failure, files_in, leave_journal, on_disk, output_of, saved_pages, state_of,
+  steps_with_files,
 }
-import ./end_to_end/stores {
-  signs, village, with_four_steps, with_gap_in_steps, with_road, with_store, with_village,
-}
+import ./end_to_end/stores { signs, village, with_four_steps, with_road, with_store, with_village }
 
 pub fn on_new_machine(scene: fn()) { scenarios.run(main, autostart: false, scene) }
 
@@ -166,48 +165,6 @@ test "no command mixes a restored backup with the journal of later work" with sc
   })
 }
 
-test "each change is a step, which counts the objects that it altered" with scenarios {
-  with_village(() => {
-    _ = output_of("move map 1 2 1 --by 1,0,0")
-    expect output_of("place map", "1 0,0,0 1,1,1\n3 100,0,-6 400,12,6\n").starts_with("moved 2,")
-    _ = output_of("remove map 2 3")
-    expect output_of("history map").lines()
-      == ["1 add 3 done", "2 move 2 done", "3 place 1 done", "4 remove 2 done"]
-  })
-}
-
-test "a command that alters nothing, or is refused, leaves the history alone" with scenarios {
-  with_village(() => {
-    expect output_of("move map 1 --by 0,0,0") == "moved 1, re-filed 0, changed 1 page\n"
-    expect output_of("place map", village) == "moved 3, re-filed 0, changed 1 page\n"
-    expect output_of("add map") == "added 0, changed 0 pages\n"
-    expect output_of("remove map --stdin") == "removed 0, changed 0 pages\n"
-    expect run_command("remove map 1 9").exit_code == 1
-    expect output_of("history map") == "1 add 3 done\n"
-  })
-}
-
-test "a store from an earlier version starts with an empty history" with scenarios {
-  with_village(() => {
-    write_file("older/pages", saved_pages())
-    expect output_of("history older") == ""
-    _ = output_of("remove older 1")
-    expect output_of("history older") == "1 remove 1 done\n"
-  })
-}
-
-test "forget leaves the objects alone, frees the steps and starts the numbers again"
-    with scenarios {
-  with_village(() => {
-    _ = output_of("remove map 1")
-    before = saved_pages()
-    expect output_of("forget map") == "" and output_of("history map") == ""
-    expect saved_pages() == before and read_file_bytes("map/history.2.step") is none
-    _ = output_of("remove map 2")
-    expect output_of("history map") == "1 remove 1 done\n"
-  })
-}
-
 fn history_damage(problem: Str) -> CommandResult {
   advice = "Use `scenery forget` to drop the history and keep the objects"
   failure(3, "the history is damaged: {problem}. {advice}")
@@ -240,53 +197,6 @@ test "a damaged list of steps stops changes, but not queries, until it's forgott
     _ = output_of("forget map")
     _ = output_of("remove map 1")
     expect output_of("history map") == "1 remove 1 done\n"
-  })
-}
-
-test "steps are undone and redone, until a new step drops the undone ones" with scenarios {
-  with_four_steps(() => {
-    expect output_of("undo map") == "undid 4 remove 2\n"
-    expect output_of("undo map --through 2") == "undid 3 move 2\nundid 2 move 3\n"
-    expect output_of("undo map --through 2") == ""
-    expect output_of("redo map") == "redid 2 move 3\n"
-    expect output_of("history map").lines()
-      == ["1 add 6 done", "2 move 3 done", "3 move 2 undone", "4 remove 2 undone"]
-    expect output_of("place map", "1 0,0,1 1,1,2\n5 20,0,3 21,1,4\n")
-      == "moved 2, re-filed 0, changed 1 page\n"
-    expect run_command("redo map --through 3") == failure(1, "there's no step 3 in the history")
-    expect output_of("history map") == "1 add 6 done\n2 move 3 done\n5 place 1 done\n"
-    expect output_of("list map").lines() == [
-      "1 0,0,1 1,1,2", "2 5,0,1 6,1,2", "3 10,0,1 11,1,2", "4 15,0,0 16,1,1", "5 20,0,3 21,1,4",
-      "6 25,0,0 26,1,1",
-    ]
-  })
-}
-
-test "an undo or a redo needs a kept step, and a whole number" with scenarios {
-  with_village(() => {
-    command = each("undo", "redo")
-    for number in ["0", "2", "99999999999999999999999"] {
-      expect run_command("{command} map --through {number}")
-        == failure(1, "there's no step {number} in the history")
-    }
-
-    for word in ["", "-1", "1.5", "1e0", "one"] {
-      expect run_command("{command} map --through={word}").exit_code == 2
-    }
-
-    if command == "undo" { _ = output_of("undo map") }
-    expect run_command("{command} map") == failure(1, "there's nothing to {command}")
-  })
-}
-
-test "undone steps outlast a command that alters nothing, or is refused" with scenarios {
-  with_four_steps(() => {
-    after = output_of("list map")
-    _ = output_of("undo map --through 3")
-    _ = output_of("move map 1 --by 0,0,0")
-    expect run_command("remove map 1 9").exit_code == 1
-    expect output_of("redo map --through 4") == "redid 3 move 2\nredid 4 remove 2\n"
-    expect output_of("redo map --through 3") == "" and output_of("list map") == after
   })
 }
 
@@ -376,102 +286,6 @@ test "a backup has its history, and hides later steps when it's copied back" wit
   })
 }
 
-test "the store keeps 100 steps, and all of them can be undone" with scenarios {
-  with_village(() => {
-    for _ in 0..101 { _ = output_of("move map 1 --by 1,0,0") }
-    steps = List.filled_by(100, at => "{at + 3} move 1")
-    expect output_of("history map") == steps.map(step => "{step} done\n").join("")
-    expect read_file_bytes("map/history.2.step") is none
-    expect run_command("undo map --through 2") == failure(1, "there's no step 2 in the history")
-    expect output_of("undo map --through 3")
-      == steps.reversed().map(step => "undid {step}\n").join("")
-    expect output_of("list map").starts_with("1 11,0,4 11.2,2.5,5\n")
-    expect run_command("undo map") == failure(1, "there's nothing to undo")
-  })
-}
-
-fn steps_with_files() -> List<Int> {
-  List.filled_by(6, at => at + 1).filter(n => read_file_bytes("map/history.{n}.step") is not none)
-}
-
-test "the old steps are forgotten, and through the newest the numbers start again" with scenarios {
-  with_gap_in_steps(() => {
-    expect run_command("forget map --through 3") == failure(1, "there's no step 3 in the history")
-    expect output_of("forget map --through 2") == ""
-    expect output_of("history map") == "5 place 1 undone\n"
-    expect output_of("redo map") == "redid 5 place 1\n"
-    expect output_of("forget map --through 5") == ""
-    expect output_of("remove map 6") == "removed 1, changed 2 pages\n"
-    expect output_of("history map") == "1 remove 1 done\n"
-  })
-}
-
-test "forgetting old steps frees their files, and leaves the pages and the later steps alone"
-    with scenarios {
-  with_four_steps(() => {
-    latest = output_of("list map")
-    _ = output_of("undo map --through 3")
-    earliest = output_of("list map")
-    _ = output_of("redo map")
-    before = saved_pages()
-
-    expect output_of("forget map --through 2") == ""
-    expect saved_pages() == before and steps_with_files() == [3, 4]
-    expect output_of("history map") == "3 move 2 done\n4 remove 2 undone\n"
-    expect output_of("undo map") == "undid 3 move 2\n" and output_of("list map") == earliest
-    expect run_command("undo map") == failure(1, "there's nothing to undo")
-    expect output_of("redo map --through 4") == "redid 3 move 2\nredid 4 remove 2\n"
-    expect output_of("list map") == latest
-    _ = output_of("remove map 1")
-    expect output_of("history map") == "3 move 2 done\n4 remove 2 done\n5 remove 1 done\n"
-  })
-}
-
-test "forgetting through the newest step is a plain forget, even if it's undone" with scenarios {
-  with_four_steps(() => {
-    _ = output_of("undo map --through 3")
-    expect output_of("forget map --through 4") == ""
-    forgotten = files_in("map")
-    _ = output_of("forget map")
-    expect files_in("map") == forgotten and steps_with_files() == []
-  })
-}
-
-test "forget needs a kept step, and a whole number" with scenarios {
-  with_gap_in_steps(() => {
-    _ = output_of("forget map --through 1")
-    before = files_in("map")
-    for number in ["0", "1", "4", "6", "99999999999999999999999"] {
-      expect run_command("forget map --through {number}")
-        == failure(1, "there's no step {number} in the history")
-    }
-
-    for option in ["", "=", "=-1", "=1.5", "=2e0", "=two"] {
-      expect run_command("forget map --through{option}").exit_code == 2
-    }
-
-    expect files_in("map") == before
-  })
-}
-
-// Step 4 alters other objects than step 3 does, so a redo couldn't tell that 3 had been skipped.
-test "an undone step isn't forgotten while a later one could be redone" with scenarios {
-  with_four_steps(() => {
-    _ = output_of("undo map --through 3")
-    before = files_in("map")
-    expect run_command("forget map --through 3") == failure(
-      1,
-      "step 3 is undone, and the later steps can't be redone without it. "
-        + "Redo it first, or forget through a step that's done, or through the newest",
-    )
-    expect files_in("map") == before
-
-    _ = output_of("redo map")
-    _ = output_of("forget map --through 3")
-    expect output_of("history map") == "4 remove 2 undone\n"
-  })
-}
-
 test "old steps are forgotten whichever step is damaged or missing" with scenarios {
   with_four_steps(() => {
     number = each(1..=4)
@@ -501,26 +315,6 @@ test "with a damaged list of steps, only a plain forget works" with scenarios {
     )
     expect files_in("map") == before
     expect output_of("forget map") == "" and output_of("history map") == ""
-  })
-}
-
-test "a change that's only in the journal is finished before old steps are forgotten"
-    with scenarios {
-  with_four_steps(() => {
-    leave_journal("remove map 1")
-    objects = output_of("list map")
-    expect output_of("forget map --through 4") == "" and steps_with_files() == [5]
-    expect output_of("list map") == objects and output_of("undo map") == "undid 5 remove 1\n"
-  })
-}
-
-test "steps that are forgotten only in the journal are gone, and the next change frees them"
-    with scenarios {
-  with_four_steps(() => {
-    leave_journal("forget map --through 2")
-    expect output_of("history map") == "3 move 2 done\n4 remove 2 done\n"
-    expect run_command("undo map --through 2") == failure(1, "there's no step 2 in the history")
-    expect steps_with_files() == [3, 4]
   })
 }
 

@@ -35,6 +35,12 @@ pub fn saved_pages() -> List<u8> {
   read_file_bytes("map/pages") else panic("init made this file")
 }
 
+pub fn steps_with_files() -> List<Int> {
+  files_in("map")
+    .filter_map(((name, _)) => name.trim_prefix("history.").trim_suffix(".step").to_int())
+    .sorted()
+}
+
 pub fn copy_store(from: Str, to: Str) {
   for (name, contents) in files_in(from) {
     write_file("{to}/{name}", contents else panic("a store has only files"))
