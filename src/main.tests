@@ -3,172 +3,14 @@ import file_details
 import io
 import sim
 import server/scenarios { CommandResult, read_file_bytes, run_command, write_file }
-import ./page
 import ./end_to_end/errands { Errand, errand_ids }
 import ./end_to_end/machine {
-  copy_store, failure, files_in, leave_journal, on_disk, output_of, saved_pages, state_of,
-  steps_with_files,
+  done_step_damage, failure, files_in, history_damage, leave_journal, on_disk, output_of,
+  saved_pages, state_of, steps_with_files,
 }
-import ./end_to_end/stores { signs, village, with_four_steps, with_road, with_store, with_village }
+import ./end_to_end/stores { signs, village, with_four_steps, with_village }
 
 pub fn on_new_machine(scene: fn()) { scenarios.run(main, autostart: false, scene) }
-
-test "a missing or damaged store is reported" with scenarios {
-  with_village(() => {
-    expect run_command("list elsewhere") == failure(3, `"elsewhere/pages": no such file or folder`)
-    var pages = saved_pages()
-    pages[2 * page.page_size + 40] ^= 1
-    write_file("map/pages", pages)
-    command = each("list map", "check map", "show map 1", "move map 1 --by 1,0,0")
-    expect run_command(command) == damage("page 2 is corrupt")
-  })
-}
-
-// Runs a command, and then puts one page back as it was, as a disk that lost the write would.
-fn lose_write(number: Int, arguments: Str, input: Str = "") {
-  at = number * page.page_size
-  older = copy saved_pages()[at..at + page.page_size]
-  _ = output_of(arguments, input)
-  var pages = saved_pages()
-  expect pages[at..at + page.page_size] != older
-  pages[at..at + page.page_size].copy_from(older)
-  write_file("map/pages", pages)
-}
-
-fn damage(problem: Str) -> CommandResult { failure(3, "the store is damaged: {problem}") }
-
-test "whichever page is corrupt, a command reports it or never needed it" with scenarios {
-  with_road(() => {
-    command = each(
-      "list map",
-      "show map 100",
-      "ray map --from 0,1,0 --toward 1,1,0",
-      "move map 0 199 --by 0,0,9000",
-      "remove map 100",
-    )
-    good = saved_pages()
-    right_answer = CommandResult { stdout: output_of(command) }
-    expect good.size == 10 * page.page_size
-
-    number = each(0..10)
-    var pages = copy good
-    pages[number * page.page_size + 40] ^= 1
-    write_file("map/pages", pages)
-    report = damage("page {number} is corrupt")
-    expect run_command("check map") == report
-    result = run_command(command)
-    expect result == right_answer or (result == report and saved_pages() == pages)
-  })
-}
-
-test "check doesn't pass a file that's longer than a change accepts" with scenarios {
-  with_village(() => {
-    write_file("map/pages", saved_pages() + [0])
-    expect run_command("move map 1 --by 1,0,0") == damage("page 0 is older than the file")
-    expect run_command("check map") == damage("page 0 is older than the file")
-  })
-}
-
-// The leaves at the two ends of the road.
-const near_leaf = 7
-const far_leaf = 9
-
-test "a lost write that doubles an object is reported by a query that meets both" with scenarios {
-  with_road(() => {
-    lose_write(near_leaf, "move map 5 --by 90000,0,0")
-    query = each(
-      "list map",
-      "ray map --from -5,1,0.5 --toward 0,1,0.5",
-      "view map --from -5,1,0 --toward 0,1,0 --far 100000",
-    )
-    expect run_command(query) == damage("object 5 is filed twice")
-  })
-}
-
-test "a change doesn't cut the file down to the size that an older header gives" with scenarios {
-  with_road(() => {
-    lose_write(0, "add map", signs(1000, 60, 3))
-    before = saved_pages()
-    expect run_command("move map 199 --by 1,0,0") == damage("page 0 is older than the file")
-    expect saved_pages() == before and output_of("list map").lines().size == 260
-  })
-}
-
-test "check reports any one lost write of a move that re-files an object" with scenarios {
-  (number, problem) = each(
-    (1, "object 5 is outside the root"),
-    (5, "the index disagrees with the octree"),
-    (near_leaf, "the index disagrees with the octree"),
-    (far_leaf, "the index disagrees with the octree"),
-  )
-  with_road(() => {
-    lose_write(number, "move map 5 --by 90000,0,0")
-    expect run_command("check map") == damage(problem)
-  })
-}
-
-// The next two show where README.md says that the rule about damage stops.
-test "a query can't tell an older leaf from the latest" with scenarios {
-  with_village(() => {
-    before = output_of("list map")
-    lose_write(2, "move map 1 --by 90000,0,0")
-    expect output_of("list map") == before
-    expect run_command("check map") == damage("the index disagrees with the octree")
-  })
-}
-
-test "check notices a nudge whose write was lost, but only while its step is kept" with scenarios {
-  with_road(() => {
-    before = saved_pages()
-    lose_write(near_leaf, "move map 5 --by 1,0,0")
-    expect run_command("check map") == history_damage("object 5 isn't as the steps expect")
-    _ = output_of("forget map")
-    expect saved_pages() == before and output_of("check map").starts_with("objects: 200\n")
-  })
-}
-
-const foreign_journal =
-  "the journal doesn't belong to this page file, so move the journal away if a backup was restored"
-
-test "no command mixes a restored backup with the journal of later work" with scenarios {
-  road = signs(1, 2000, 10)
-  with_store(road, () => {
-    backup = saved_pages()
-    copy_store("map", "backup")
-    _ = output_of("move map --stdin --by 0,0,1", road)
-    leave_journal("move map 1000 --by 0,1,0")
-    left = read_file_bytes("map/journal")
-    copy_store("backup", "map")
-
-    for command in [
-      "list map",
-      "show map 1",
-      "view map --from 0,1,0 --toward 1,1,0",
-      "ray map --from 0,1,0 --toward 1,1,0",
-      "check map",
-      "history map",
-      "add map",
-      "move map 1 --by 1,0,0",
-      "place map",
-      "remove map 1",
-      "undo map",
-      "redo map",
-      "forget map",
-      "forget map --through 1",
-    ] {
-      expect run_command(command) == failure(3, foreign_journal)
-      expect saved_pages() == backup and read_file_bytes("map/journal") == left
-    }
-
-    scenarios.remove_file("map/journal")
-    expect output_of("list map") == road and output_of("check map").starts_with("objects: 2000\n")
-  })
-}
-
-fn history_damage(problem: Str) -> CommandResult {
-  advice = "Use `scenery forget` to drop the history and keep the objects"
-  failure(3, "the history is damaged: {problem}. {advice}")
-}
 
 const object_queries: List<Text> = [
   "list map",
@@ -270,19 +112,6 @@ test "check reports any corrupt step, done or undone, and nothing else needs it"
     _ = output_of("remove map 1")
     _ = output_of("forget map")
     expect output_of("check map").starts_with("objects: 5\n")
-  })
-}
-
-test "a backup has its history, and hides later steps when it's copied back" with scenarios {
-  with_village(() => {
-    copy_store("map", "backup")
-    _ = output_of("remove map 1")
-    _ = output_of("remove map 2")
-    copy_store("backup", "map")
-    expect output_of("undo {each("backup", "map")}") == "undid 1 add 3\n"
-    _ = output_of("add map", signs(9, 1, 0))
-    expect read_file_bytes("map/history.3.step") is none
-    expect output_of("undo map") == "undid 2 add 1\n"
   })
 }
 
@@ -555,14 +384,6 @@ test "the only index that init accepts is the one that an interrupted init leave
 
     expect output_of("init new") == "" and output_of("check new").starts_with("objects: 0\n")
   })
-}
-
-fn done_step_damage(number: Int, problem: Str) -> CommandResult {
-  failure(
-    3,
-    "the history is damaged: step {number} is {problem}. Use `scenery forget --through {number}` "
-      + "to drop it and any earlier steps. That keeps the objects and any later steps",
-  )
 }
 
 test "the advice on an old damaged step keeps the later ones" with scenarios {

@@ -22,6 +22,21 @@ pub fn failure(exit_code: u8, message: Str) -> CommandResult {
   CommandResult { exit_code, stderr: "scenery: {message}\n" }
 }
 
+pub fn damage(problem: Str) -> CommandResult { failure(3, "the store is damaged: {problem}") }
+
+pub fn history_damage(problem: Str) -> CommandResult {
+  advice = "Use `scenery forget` to drop the history and keep the objects"
+  failure(3, "the history is damaged: {problem}. {advice}")
+}
+
+pub fn done_step_damage(number: Int, problem: Str) -> CommandResult {
+  failure(
+    3,
+    "the history is damaged: step {number} is {problem}. Use `scenery forget --through {number}` "
+      + "to drop it and any earlier steps. That keeps the objects and any later steps",
+  )
+}
+
 // Uses the machine's files, as another program would.
 pub fn on_disk<T>(action: fn() -> T) -> T { scenarios.main_host().run_function(action) }
 
