@@ -8,85 +8,15 @@ import io
 import streams
 import system
 import ./btree
-import ./camera
-import ./history { Direction, History, NeededForRedo, Step, Trip }
+import ./command_line { Command, Cutoff, Extent }
+import ./history { Direction, History, NeededForRedo, Trip }
 import ./history_files { DamagedHistory }
 import ./journal { ForeignJournal, Journal }
-import ./notation { Mistake, Triple, WholeNumber }
+import ./notation { Mistake, WholeNumber }
+import ./output { Outcome }
 import ./page { Damaged }
 import ./pager { Commit, Pager, Unconfirmed }
-import ./ray
 import ./store { Filed, Id, Moves, Object, Refusal }
-
-// Keeps a map's scenery in a loose octree on disk. Lengths are in metres, and Y is up. An object is
-// a line with its id and the low and high corners of its box, as in: 7 0,0,0 1.5,3,0.2
-type Command =
-  | init(map: cli.File)  // make an empty store in the folder MAP
-  | add(map: cli.File)  // add the objects on standard input
-  | move(map: cli.File, ids: List<Id>, Shift)  // move a group by one offset
-  | place(map: cli.File)  // give objects the boxes on standard input
-  | remove(map: cli.File, ids: List<Id>, Selection)  // remove a group
-  | undo(map: cli.File, Extent)  // reverse the latest step that's done
-  | redo(map: cli.File, Extent)  // repeat the earliest step that's undone
-  | forget(map: cli.File, Cutoff)  // drop the history or its old steps, and leave the objects alone
-  | show(map: cli.File, id: Id)  // print an object, and where it's filed
-  | list(map: cli.File)  // print every object
-  | view(map: cli.File, View)  // print the objects in a camera's view
-  | ray(map: cli.File, Aim)  // print the objects along a ray, nearest first, with their distances
-  | history(map: cli.File)  // print the steps that can be undone or redone, oldest first
-  | check(map: cli.File)  // verify the whole store, and its history
-
-data Shift {
-  by: Triple,   // the offset
-  stdin: Bool,  // also select the ids, or a query's objects, on standard input
-}
-
-data Selection {
-  stdin: Bool,  // also select the ids, or a query's objects, on standard input
-}
-
-data Extent {
-  through: WholeNumber?,  // go as far as step N, and include it
-}
-
-data Cutoff {
-  through: WholeNumber?,  // drop only the steps up to and including N, which is done or the newest
-}
-
-data Aim {
-  from: Triple,    // where to start
-  toward: Triple,  // any other point in the direction to look
-} where from != toward, "--from and --toward are the same point"
-
-data View {
-  from: Triple,                    // where the camera is
-  toward: Triple,                  // a point in the middle of its picture
-  fov: camera.FieldOfView = 60.0,  // the vertical field of view
-  aspect: camera.Aspect = 1.778,   // the picture's width over its height
-  near: Depth = 0.1,               // where the view begins
-  far: Depth = 1000,               // where it ends
-}
-  where from != toward, "--from and --toward are the same point",
-    near < far, "--near has to be less than --far"
-
-type Depth = notation.Metres
-  where 0 <= it.units <= camera.farthest, "has to be from 0 to 100,000 km"
-
-Command is cli.Cli
-
-View is cli.Cli {
-  from as "--from X,Y,Z"
-  toward as "--toward X,Y,Z"
-  fov as "--fov DEGREES"
-  aspect as "--aspect RATIO"
-  near as "--near METRES"
-  far as "--far METRES"
-}
-
-Aim is cli.Cli { from as "--from X,Y,Z", toward as "--toward X,Y,Z" }
-Shift is cli.Cli { by as "--by X,Y,Z" }
-Extent is cli.Cli { through as "--through N" }
-Cutoff is cli.Cli { through as "--through N" }
 
 // However large its group, a command commits at most once, so a kill can't split the group.
 claim before Pager.commit(_) { not Pager.commit called }
@@ -151,28 +81,8 @@ claim never uses btree.Tree.put except [store.Store.file, store.Store.index]
 claim never uses pager.open except [run]
 
 // A command says that it changed something only after its commit.
-claim before print_change(_, _) { Pager.commit returned _ }
-claim before print_trip(_, _) { Pager.commit returned _ }
-
-spec fn Command.changes_objects(self) -> Bool {
-  self is :add(..) | :move(..) | :place(..) | :remove(..)
-}
-
-spec fn Command.changes_store(self) -> Bool {
-  @changes_objects() or self is :undo(..) | :redo(..) | :forget(..)
-}
-
-// What a command has to say, once it has let go of the store.
-type Outcome =
-  | created
-  | changed(summary: Text, Commit)
-  | traveled(Trip, Commit)
-  | forgot(Commit)
-  | shown(Filed)
-  | found(List<Object>)
-  | hit(List<store.Hit>)
-  | recalled(History)
-  | checked(store.Census)
+claim before output.print_change(_, _) { Pager.commit returned _ }
+claim before output.print_trip(_, _) { Pager.commit returned _ }
 
 data BadLine { number: Int, mistake: Mistake }
 data NoSelection {}
@@ -219,85 +129,6 @@ fn read_selection(ids: [Id], reads_stdin: Bool) -> List<Id> {
   }
 
   selected
-}
-
-fn gaze(from: Triple, toward: Triple) -> ray.Ray {
-  ray.through(from.point, toward.point) else panic("the options' rules keep these points apart")
-}
-
-fn View.camera(self) -> camera.Camera {
-  camera.Camera {
-    gaze: gaze(@from, @toward),
-    field_of_view: @fov,
-    aspect: @aspect,
-    near: @near.units,
-    far: @far.units,
-  }
-}
-
-fn print_change(summary: Str, commit: Commit) {
-  Console.print("{summary}, changed {commit.page_count.with_noun("page", "pages")}")
-  warn_of_delay(commit)
-}
-
-fn warn_of_delay(commit: Commit) {
-  if commit.delay is some(cause) {
-    Log.line("scenery: the change is safe in the journal, but isn't in the page file yet: {cause}")
-  }
-}
-
-fn print_objects(objects: [Object]) {
-  for object in objects { Console.print(notation.object_text(object)) }
-}
-
-fn print_hits(hits: [store.Hit]) {
-  for hit in hits {
-    Console.print("{notation.object_text(hit.object)} {notation.metres(hit.distance)}")
-  }
-}
-
-fn print_filed(filed: Filed) {
-  Console.print(notation.object_text(filed.object))
-  Console.print("cube side: {notation.metres(filed.cube.side())}")
-  Console.print("loose bounds: {notation.bounds_text(filed.cube.loose_bounds())}")
-}
-
-fn step_text(step: Step) -> Text { "{step.number} {step.action.name} {step.count}" }
-
-fn print_trip(trip: Trip, commit: Commit) {
-  for step in trip.steps {
-    Console.print("{trip.direction.past_tense} {step_text(step)}")
-  }
-
-  warn_of_delay(commit)
-}
-
-fn print_history(history: History) {
-  for at, step in history.steps {
-    state = if at < history.done_count { "done" } else { "undone" }
-    Console.print("{step_text(step)} {state}")
-  }
-}
-
-fn print_census(census: store.Census) {
-  Console.print("objects: {census.objects}")
-  Console.print("occupied cubes: {census.cubes}")
-  Console.print("pages: {census.pages} ({census.free_pages} free)")
-  if census.root is some(root) { Console.print("root side: {notation.metres(root.side())}") }
-}
-
-fn print_outcome(outcome: Outcome) {
-  match outcome {
-    :created => {}
-    :changed(summary, commit) => print_change(summary, commit)
-    :traveled(trip, commit) => print_trip(trip, commit)
-    :forgot(commit) => warn_of_delay(commit)
-    :shown(filed) => print_filed(filed)
-    :found(objects) => print_objects(objects)
-    :hit(hits) => print_hits(hits)
-    :recalled(history) => print_history(history)
-    :checked(census) => print_census(census)
-  }
 }
 
 fn locate(map: Path, id: Id) -> Filed {
@@ -416,7 +247,7 @@ fn run(command: Command) -> Outcome {
     :show(map, id) => :shown(locate(map.path(), id))
     :list(map) => :found(store.open(map.path(), :reading).all())
     :view(map, view) => :found(store.open(map.path(), :reading).find(view.camera().region()))
-    :ray(map, aim) => :hit(store.open(map.path(), :reading).cast(gaze(aim.from, aim.toward)))
+    :ray(map, aim) => :hit(store.open(map.path(), :reading).cast(aim.ray()))
     :history(map) => :recalled(store.open(map.path(), :reading).history())
     :check(map) => :checked(check(map.path()))
   }
@@ -474,6 +305,6 @@ fn main() -> u8 {
     }
   }
 
-  print_outcome(outcome)
+  output.print_outcome(outcome)
   0
 }
