@@ -5,17 +5,17 @@
 import cli
 import file_details
 import io
-import streams
 import system
 import ./btree
 import ./command_line { Command, Cutoff, Extent }
-import ./history { Direction, History, NeededForRedo, Trip }
+import ./history { Direction, History, NeededForRedo }
 import ./history_files { DamagedHistory }
+import ./input { BadLine, NoSelection }
 import ./journal { ForeignJournal, Journal }
-import ./notation { Mistake, WholeNumber }
 import ./output { Outcome }
 import ./page { Damaged }
 import ./pager { Commit, Pager, Unconfirmed }
+import ./step_choice { NoStep }
 import ./store { Filed, Id, Moves, Object, Refusal }
 
 // However large its group, a command commits at most once, so a kill can't split the group.
@@ -72,7 +72,7 @@ claim never uses history_files.Revision.apply except [pager.finish]
 claim never uses history_files.start except [pager.create]
 
 // All input comes through one function, so no command goes around its rule about the last line.
-claim never uses Stdin except [for_each_line]
+claim never uses Stdin except [input.for_each_line]
 
 // A record only gets into a tree through these, so no box goes around the rules for filing it.
 claim never uses btree.Tree.put except [store.Store.file, store.Store.index]
@@ -84,51 +84,10 @@ claim never uses pager.open except [run]
 claim before output.print_change(_, _) { Pager.commit returned _ }
 claim before output.print_trip(_, _) { Pager.commit returned _ }
 
-data BadLine { number: Int, mistake: Mistake }
-data NoSelection {}
-type NoStep = at_end(Direction) | not_kept(WholeNumber)
-
 // Input can be slow to come, and is meant for the folder that was there when the command began. If
 // there's none yet, opening the store tries again, and reports the failure.
 fn hold_folder(map: Path) -> io.Folder? {
   some(io.Folder.open_to_edit(map)) catch _ { none }
-}
-
-fn without_byte_order_mark(line: [u8]) -> [u8] { line.strip_prefix("\u{feff}") else line }
-
-fn next_line(edit lines: streams.LineReader) -> Bool {
-  lines.next(io.read_stdin_chunk) catch streams.LineTooLong(_) { panic("a line has no limit") }
-}
-
-fn for_each_line(handle: fn([u8]) fails Mistake) {
-  var lines = streams.LineReader(system.no_limit)
-  while next_line(edit lines) {
-    number = lines.number
-    if not lines.line_with_ending().ends_with("\n") { fail BadLine { number, mistake: :cut_short } }
-
-    line = if number == 1 { without_byte_order_mark(lines.line()) } else { lines.line() }
-    handle(line) catch mistake { fail BadLine { number, mistake } }
-  }
-}
-
-fn read_objects() -> List<Object> {
-  var objects = List<Object>()
-  for_each_line(line => {
-    if notation.read_object(line) is some(object) { objects.push(object) }
-  })
-
-  objects
-}
-
-fn read_selection(ids: [Id], reads_stdin: Bool) -> List<Id> {
-  if ids.is_empty() and not reads_stdin { fail NoSelection {} }
-
-  var selected = copy ids
-  if reads_stdin {
-    for_each_line(line => selected.append(notation.read_ids(line)))
-  }
-
-  selected
 }
 
 fn locate(map: Path, id: Id) -> Filed {
@@ -147,26 +106,11 @@ fn check(map: Path) -> store.Census {
   census
 }
 
-fn choose_trip(history: History, direction: Direction, extent: Extent) -> Trip {
-  match extent.through {
-    none => history.next_trip(direction) else fail NoStep.at_end(direction)
-    some(last) => {
-      number = last.digits.to_int() else fail NoStep.not_kept(last)
-      history.trip_through(direction, number) else fail NoStep.not_kept(last)
-    }
-  }
-}
-
 fn travel(map: Path, direction: Direction, extent: Extent) -> Outcome {
   opened = store.open(map, :writing)
-  trip = choose_trip(opened.history(), direction, extent)
+  trip = step_choice.trip(opened.history(), direction, extent.through)
   commit = opened.travel(trip)
   :traveled(trip, commit)
-}
-
-fn steps_left(history: History, last: WholeNumber) -> History {
-  number = last.digits.to_int() else fail NoStep.not_kept(last)
-  history.without_steps_through(number) else fail NoStep.not_kept(last)
 }
 
 fn forget(map: Path, cutoff: Cutoff) -> Commit {
@@ -189,7 +133,7 @@ fn forget(map: Path, cutoff: Cutoff) -> Commit {
   opened = store.open(map, :writing)
   kept = match cutoff.through {
     none => History {}  // This never reads the history, so it works however damaged that is.
-    some(last) => steps_left(opened.history(), last)
+    some(last) => step_choice.steps_left(opened.history(), last)
   }
 
   opened.forget_all_but(kept)
@@ -221,23 +165,23 @@ fn run(command: Command) -> Outcome {
     }
     :add(map) => {
       held = hold_folder(map.path())
-      objects = read_objects()
+      objects = input.read_objects()
       commit = store.open(map.path(), :writing, held).add(objects)
       :changed("added {objects.size}", commit)
     }
     :move(map, ids, shift) => {
       held = hold_folder(map.path())
-      selected = read_selection(ids, shift.stdin)
+      selected = input.read_selection(ids, shift.stdin)
       moved(store.open(map.path(), :writing, held).shift(selected, shift.by.point))
     }
     :place(map) => {
       held = hold_folder(map.path())
-      objects = read_objects()
+      objects = input.read_objects()
       moved(store.open(map.path(), :writing, held).place(objects))
     }
     :remove(map, ids, selection) => {
       held = hold_folder(map.path())
-      selected = read_selection(ids, selection.stdin)
+      selected = input.read_selection(ids, selection.stdin)
       removal = store.open(map.path(), :writing, held).remove(selected)
       :changed("removed {removal.objects}", removal.commit)
     }
