@@ -7,6 +7,7 @@ import ./alteration { Alteration, Draft }
 import ./history { Action, History, Step }
 import ./links
 import ./page { Page }
+import ./store_files { index_name, step_name, steps_on_disk }
 
 // Unlike other damage, this can be put right by dropping the history. If it's in the file of a done
 // step, `done_step` is that step's number, and the later steps can be kept.
@@ -16,27 +17,7 @@ pub data DamagedHistory { problem: Text, done_step: Size? = none }
 // records. Otherwise there are none.
 pub data Revision { history: History, records: List<u8> = [] }
 
-const index_name = "history.index"
-fn step_name(number: Int) -> Text { "history.{number}.step" }
-
-// Returns none unless the file is named like a step.
-fn step_digits(name: Str) -> Str? {
-  digits = try (try name.strip_prefix("history.")).strip_suffix(".step")
-  if digits.is_empty() or not digits.bytes.all(byte => byte.is_digit()) { none } else { digits }
-}
-
-// Returns the number of each step that has a file, whether or not it's kept.
-fn steps_on_disk(folder: io.Folder) -> List<Int> {
-  folder.list_names().filter_map(name => (try step_digits(name)).parse_digits(10))
-}
-
-// Returns a file that a new history would remove or replace.
-pub fn file_in_the_way(folder: io.Folder) -> Text? {
-  if folder.exists(index_name) and not has_empty_index(folder) { return index_name }
-  folder.list_names().first_where(name => step_digits(name) is not none)
-}
-
-fn has_empty_index(folder: io.Folder) -> Bool {
+pub fn has_empty_index(folder: io.Folder) -> Bool {
   empty = index_image(History {})
   folder.stat(index_name) is some(found)
     and found.kind == :file

@@ -8,8 +8,7 @@ import ./history { History }
 import ./history_files { Revision }
 import ./links
 import ./page { Damaged, Page, PageNumber, page_size }
-
-pub const file_name = "journal"
+import ./store_files { journal_name }
 
 // `old_page_count` is the size of the page file before the change, and `replaced` has the
 // fingerprint of each page that the change overwrites. In a journal that an earlier version left,
@@ -63,7 +62,7 @@ pub fn Journal.save(self, folder: io.Folder) {
     records_size: @records().size,
   }
 
-  folder.save_with(file_name, add => {
+  folder.save_with(journal_name, add => {
     add(Page { kind: :journal_header, body: bytes.encode(header) }.image(0))
     for (number, content) in @pages { add(content.image(number)) }
     add(trailer)
@@ -77,7 +76,7 @@ pub fn load(folder: io.Folder) -> Journal? {
   claim if succeeds and result is none { io.Folder.open failed io.Error { reason: :missing, .. } }
   claim if succeeds { read_image never failed }
 
-  name = links.follow(folder, file_name)
+  name = links.follow(folder, journal_name)
   file = folder.open(name) catch io.Error { reason: :missing, .. } { return none }
   (_, first) = read_image(file, 0)
   if first.kind != :journal_header { fail damage() }

@@ -10,6 +10,7 @@ import ./history_files { Revision }
 import ./journal { ForeignJournal, Journal }
 import ./links
 import ./page { Page, PageNumber, damaged_page, page_size }
+import ./store_files { journal_name, pages_name }
 
 // Page 0 holds this. Each free page holds a FreeLink to the next one.
 data FileHeader { page_count: PageNumber, first_free: PageNumber? = none }
@@ -37,8 +38,6 @@ pub data Commit { page_count: Size, delay: io.Error? = none }
 // Saving the journal failed, which can leave the whole change made or none of it.
 pub data Unconfirmed { cause: io.Error }
 
-const pages_name = "pages"
-
 fn FileHeader.page(self) -> Page { Page { kind: :file_header, body: bytes.encode(self) } }
 
 // If the header's last write was lost, a commit would cut off the pages that it doesn't count.
@@ -60,15 +59,7 @@ pub fn create(path: Path, pages: [Page]) {
   io.make_folders(path)
   folder = io.Folder.open_to_edit(path)
   _lock = folder.lock()
-
-  // A whole store is reported by its journal or its page file, and not by its history.
-  if not folder.exists(pages_name) and history_files.file_in_the_way(folder) is some(name) {
-    fail folder.error(name, :exists)
-  }
-
-  // Another store's journal would be applied to the new one.
-  if folder.exists(journal.file_name) { fail folder.error(journal.file_name, :exists) }
-  if folder.exists(pages_name) { fail folder.error(pages_name, :exists) }
+  if store_files.file_in_the_way(folder) is some(name) { fail folder.error(name, :exists) }
 
   history_files.start(folder)
   var images = FileHeader { page_count: pages.size + 1 }.page().image(0)
@@ -165,7 +156,7 @@ fn finish(folder: io.Folder, file: io.File, change: Journal) {
 }
 
 // If a power cut brings the journal back, it's just applied again.
-fn remove_journal(folder: io.Folder) { folder.remove(journal.file_name, durable: false) }
+fn remove_journal(folder: io.Folder) { folder.remove(journal_name, durable: false) }
 
 fn read_page(file: io.File, number: PageNumber) -> Page {
   image = file.read_exact(number * page_size, page_size)

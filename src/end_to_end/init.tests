@@ -48,6 +48,21 @@ test "init leaves every file as it was, and refuses just the names that a store 
   })
 }
 
+test "init names a whole store by its journal or its pages, and any other by its history"
+    with scenarios {
+  // Each list starts with the name that's reported.
+  names = each<List<Text>>(
+    ["journal", "pages", "history.index", "history.1.step"],
+    ["pages", "history.index", "history.1.step"],
+    ["history.index", "history.1.step", "journal"],
+    ["history.1.step", "journal"],
+  )
+  on_new_machine(() => {
+    for name in names { write_file("map/{name}", "mine\n") }
+    expect run_command("init map") == failure(3, "\"map/{names[0]}\": it already exists")
+  })
+}
+
 test "the only index that init accepts is the one that an interrupted init leaves" with scenarios {
   with_village(() => {
     _ = output_of("init new")
