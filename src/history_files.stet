@@ -5,7 +5,6 @@ import crc
 import io
 import ./alteration { Alteration, Draft }
 import ./history { Action, History, Step }
-import ./links
 import ./page { Page }
 import ./store_files { index_name, step_name, steps_on_disk }
 
@@ -17,6 +16,7 @@ pub data DamagedHistory { problem: Text, done_step: Size? = none }
 // records. Otherwise there are none.
 pub data Revision { history: History, records: List<u8> = [] }
 
+// A link doesn't count, since `start` never leaves one.
 pub fn has_empty_index(folder: io.Folder) -> Bool {
   empty = index_image(History {})
   folder.stat(index_name) is some(found)
@@ -63,14 +63,12 @@ pub fn Revision.apply(self, folder: io.Folder) {
     if not @history.steps.any(step => step.number == number) { remove_step(folder, number) }
   }
 
-  if @added_step() is some(added) {
-    folder.save(links.follow(folder, step_name(added.number)), @records)
-  }
+  if @added_step() is some(added) { store_files.save(folder, step_name(added.number), @records) }
 
-  folder.save(links.follow(folder, index_name), index_image(@history))
+  store_files.save(folder, index_name, index_image(@history))
 }
 
-// Saving the index syncs the folder afterward.
+// If the step is a link, only the link goes. Saving the index syncs the folder afterward.
 fn remove_step(folder: io.Folder, number: Int) { folder.remove(step_name(number), durable: false) }
 
 fn index_image(history: History) -> List<u8> {
@@ -78,8 +76,7 @@ fn index_image(history: History) -> List<u8> {
 }
 
 pub fn read_index(folder: io.Folder) -> History {
-  name = links.follow(folder, index_name)
-  image = folder.read(name) catch io.Error { reason: :missing, .. } {
+  image = store_files.read_if_present(folder, index_name) else {
     // A store from an earlier version has none of these files.
     if steps_on_disk(folder).is_empty() { return History {} }
     fail DamagedHistory { problem: "the list of steps is missing" }
@@ -94,11 +91,8 @@ fn decode_index(image: [u8]) -> History? {
 }
 
 pub fn read_step(folder: io.Folder, step: Step) -> List<Alteration> {
-  name = links.follow(folder, step_name(step.number))
-  records = folder.read(name) catch io.Error { reason: :missing, .. } {
-    fail damaged_step(step, "is missing")
-  }
-
+  records = store_files.read_if_present(folder, step_name(step.number))
+    else fail damaged_step(step, "is missing")
   decode_step(step, records)
 }
 

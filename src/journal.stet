@@ -6,7 +6,6 @@ import crc
 import io
 import ./history { History }
 import ./history_files { Revision }
-import ./links
 import ./page { Damaged, Page, PageNumber, page_size }
 import ./store_files { journal_name }
 
@@ -62,6 +61,7 @@ pub fn Journal.save(self, folder: io.Folder) {
     records_size: @records().size,
   }
 
+  // This follows no link, for the reason that store_files.stet gives.
   folder.save_with(journal_name, add => {
     add(Page { kind: :journal_header, body: bytes.encode(header) }.image(0))
     for (number, content) in @pages { add(content.image(number)) }
@@ -76,8 +76,7 @@ pub fn load(folder: io.Folder) -> Journal? {
   claim if succeeds and result is none { io.Folder.open failed io.Error { reason: :missing, .. } }
   claim if succeeds { read_image never failed }
 
-  name = links.follow(folder, journal_name)
-  file = folder.open(name) catch io.Error { reason: :missing, .. } { return none }
+  file = store_files.open_if_present(folder, journal_name) else return none
   (_, first) = read_image(file, 0)
   if first.kind != :journal_header { fail damage() }
 

@@ -17,6 +17,7 @@ import ./page { Damaged }
 import ./pager { Commit, Pager, Unconfirmed }
 import ./step_choice { NoStep }
 import ./store { Filed, Id, Moves, Object, Refusal }
+import ./store_files
 
 // However large its group, a command commits at most once, so a kill can't split the group.
 claim before Pager.commit(_) { not Pager.commit called }
@@ -54,6 +55,12 @@ claim never uses files except [
 spec fn has_opened_folder() -> Bool {
   io.Folder.open_to_read returned _ or io.Folder.open_to_edit returned _
 }
+
+// A file is opened, read or saved by way of store_files, which follows a link to it.
+claim never uses io.Folder.open except [store_files.open_pages, store_files.open_if_present]
+claim never uses io.Folder.open_to_write except [store_files.open_pages]
+claim never uses io.Folder.read except [store_files.read_if_present, history_files.has_empty_index]
+claim never uses io.Folder.save except [store_files.save]
 
 // Nothing else writes to a store, apart from making it and finishing a journal that was left.
 claim never uses files except [

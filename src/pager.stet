@@ -8,9 +8,8 @@ import ./alteration { Alteration }
 import ./history { History, Step }
 import ./history_files { Revision }
 import ./journal { ForeignJournal, Journal }
-import ./links
 import ./page { Page, PageNumber, damaged_page, page_size }
-import ./store_files { journal_name, pages_name }
+import ./store_files { Access, journal_name, pages_name }
 
 // Page 0 holds this. Each free page holds a FreeLink to the next one.
 data FileHeader { page_count: PageNumber, first_free: PageNumber? = none }
@@ -18,8 +17,6 @@ data FreeLink { next: PageNumber? }
 
 FileHeader is Bytes { is_saved = true }
 FreeLink is Bytes { is_saved = true }
-
-pub type Access = reading | writing
 
 pub type Pager {
   folder: io.Folder,
@@ -67,28 +64,10 @@ pub fn create(path: Path, pages: [Page]) {
   folder.save_new(pages_name, images)
 }
 
-// With no folder there's no page file, so that's reported in the same way.
-fn open_folder(path: Path, access: Access) -> io.Folder {
-  match access {
-    :reading => io.Folder.open_to_read(path)
-    :writing => io.Folder.open_to_edit(path)
-  } catch cause {
-    fail io.error("{path}/{pages_name}", cause.reason)
-  }
-}
-
-fn open_page_file(folder: io.Folder, access: Access) -> io.File {
-  name = links.follow(folder, pages_name)
-  match access {
-    :reading => folder.open(name)
-    :writing => folder.open_to_write(name, create: false)
-  }
-}
-
 // Readers that overlap could keep a writer out of the folder for good. So whoever is waiting for
 // the folder holds a lock on the page file meanwhile, and newcomers wait behind a writer there.
 fn wait_for_turn(folder: io.Folder, access: Access) -> io.Lock {
-  turnstile = open_page_file(folder, access)
+  turnstile = store_files.open_pages(folder, access)
   turnstile.lock(shared: access == :reading)
   folder.lock(shared: access == :reading)
 }
@@ -109,9 +88,9 @@ pub fn open(path: Path, access: Access, take held: io.Folder? = none) -> Pager {
     }
   }
 
-  folder = take held else open_folder(path, access)
+  folder = take held else store_files.open_folder(path, access)
   lock = wait_for_turn(folder, access)
-  file = open_page_file(folder, access)
+  file = store_files.open_pages(folder, access)
 
   // A reader leaves an interrupted change for the next writer, and reads it from the journal.
   var cache = Map<PageNumber, Page>(), unfinished: Revision? = none

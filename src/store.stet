@@ -16,9 +16,10 @@ import ./history_files { DamagedHistory, Revision }
 import ./journal { Journal }
 import ./node { Key }
 import ./page { Damaged, Page, damaged_page }
-import ./pager { Access, Commit, Pager, peeks_agree }
+import ./pager { Commit, Pager, peeks_agree }
 import ./ray { Ray }
 import ./region { Region }
+import ./store_files { Access }
 
 pub type Id = u64
 pub data Object { id: Id, bounds: MapBounds }

@@ -180,3 +180,23 @@ test "a store's file may be a link to another name inside its folder" with scena
     }
   })
 }
+
+test "dropping a step that's a link removes just the link" with scenarios {
+  with_village(() => {
+    on_disk(() => {
+      io.rename("map/history.1.step", "map/mine")
+      file_details.make_symlink("mine", "map/history.1.step")
+    })
+
+    _ = output_of("forget map")
+    expect files_in("map").map(((name, _)) => name) == ["history.index", "mine", "pages"]
+  })
+}
+
+test "a journal is never saved through a link" with scenarios {
+  with_village(() => {
+    on_disk(() => file_details.make_symlink("gone", "map/journal"))
+    before = files_in("map")
+    expect run_command("remove map 1").exit_code == 4 and files_in("map") == before
+  })
+}
