@@ -8,7 +8,7 @@ const tree = Tree { root: 1, leaf_kind: :objects }
 
 fn empty_tree() -> Pager {
   pager.create("map", [tree.empty_root()])
-  pager.open("map", :writing)
+  pager.open_map(:writing)
 }
 
 fn value_for(number: Int) -> List<u8> { List.filled(48, u8.wrap(number)) }
@@ -44,7 +44,7 @@ test "a tree of three levels has every record, in order" {
   fill(edit pages, numbers)
   _ = pages.commit()
 
-  var saved = pager.open("map", :reading)
+  var saved = pager.open_map(:reading)
   expect saved.peek(tree.root).height == 2 and scanned(saved) == numbers.sorted()
   for number in 0..9000 by 7 {
     expect tree.get(edit saved, (number, 0)) == value_for(number)
@@ -70,7 +70,7 @@ test "replacing a record changes one page" {
   fill(edit pages, shuffled(500, 1))
   _ = pages.commit()
 
-  var later = pager.open("map", :writing)
+  var later = pager.open_map(:writing)
   tree.put(edit later, (250, 0), value_for(0))
   expect tree.get(edit later, (250, 0)) == value_for(0)
   expect later.commit().page_count == 1

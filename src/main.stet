@@ -16,8 +16,8 @@ import ./output { Outcome }
 import ./page { Damaged }
 import ./pager { Commit, Pager, Unconfirmed }
 import ./step_choice { NoStep }
-import ./store { Filed, Id, Moves, Object, Refusal }
-import ./store_files
+import ./store { Filed, Id, Moves, Object, Refusal, Store }
+import ./store_files { Access }
 
 // However large its group, a command commits at most once, so a kill can't split the group.
 claim before Pager.commit(_) { not Pager.commit called }
@@ -91,30 +91,28 @@ claim never uses pager.open except [run]
 claim before output.print_change(_, _) { Pager.commit returned _ }
 claim before output.print_trip(_, _) { Pager.commit returned _ }
 
-// Input can be slow to come, and is meant for the folder that was there when the command began. If
-// there's none yet, opening the store tries again, and reports the failure.
-fn hold_folder(map: Path) -> io.Folder? {
-  some(io.Folder.open_to_edit(map)) catch _ { none }
+fn open_store(map: Path, access: Access) -> Store {
+  store.open(store_files.open_folder(map, access), access)
 }
 
 fn locate(map: Path, id: Id) -> Filed {
   claim pager.recover never called
 
-  var opened = store.open(map, :reading)
+  var opened = open_store(map, :reading)
   opened.locate(id)
 }
 
 fn check(map: Path) -> store.Census {
   claim pager.recover never called
 
-  opened = store.open(map, :reading)
+  opened = open_store(map, :reading)
   census = opened.check()
   opened.check_history()
   census
 }
 
 fn travel(map: Path, direction: Direction, extent: Extent) -> Outcome {
-  opened = store.open(map, :writing)
+  opened = open_store(map, :writing)
   trip = step_choice.trip(opened.history(), direction, extent.through)
   commit = opened.travel(trip)
   :traveled(trip, commit)
@@ -137,7 +135,7 @@ fn forget(map: Path, cutoff: Cutoff) -> Commit {
 
   claim history_files.read_step never called
 
-  opened = store.open(map, :writing)
+  opened = open_store(map, :writing)
   kept = match cutoff.through {
     none => History {}  // This never reads the history, so it works however damaged that is.
     some(last) => step_choice.steps_left(opened.history(), last)
@@ -171,35 +169,31 @@ fn run(command: Command) -> Outcome {
       :created
     }
     :add(map) => {
-      held = hold_folder(map.path())
-      objects = input.read_objects()
-      commit = store.open(map.path(), :writing, held).add(objects)
+      (folder, objects) = input.objects_for(map.path())
+      commit = store.open(folder, :writing).add(objects)
       :changed("added {objects.size}", commit)
     }
     :move(map, ids, shift) => {
-      held = hold_folder(map.path())
-      selected = input.read_selection(ids, shift.stdin)
-      moved(store.open(map.path(), :writing, held).shift(selected, shift.by.point))
+      (folder, selected) = input.selection_for(map.path(), ids, shift.stdin)
+      moved(store.open(folder, :writing).shift(selected, shift.by.point))
     }
     :place(map) => {
-      held = hold_folder(map.path())
-      objects = input.read_objects()
-      moved(store.open(map.path(), :writing, held).place(objects))
+      (folder, objects) = input.objects_for(map.path())
+      moved(store.open(folder, :writing).place(objects))
     }
     :remove(map, ids, selection) => {
-      held = hold_folder(map.path())
-      selected = input.read_selection(ids, selection.stdin)
-      removal = store.open(map.path(), :writing, held).remove(selected)
+      (folder, selected) = input.selection_for(map.path(), ids, selection.stdin)
+      removal = store.open(folder, :writing).remove(selected)
       :changed("removed {removal.objects}", removal.commit)
     }
     :undo(map, extent) => travel(map.path(), :undo, extent)
     :redo(map, extent) => travel(map.path(), :redo, extent)
     :forget(map, cutoff) => :forgot(forget(map.path(), cutoff))
     :show(map, id) => :shown(locate(map.path(), id))
-    :list(map) => :found(store.open(map.path(), :reading).all())
-    :view(map, view) => :found(store.open(map.path(), :reading).find(view.camera().region()))
-    :ray(map, aim) => :hit(store.open(map.path(), :reading).cast(aim.ray()))
-    :history(map) => :recalled(store.open(map.path(), :reading).history())
+    :list(map) => :found(open_store(map.path(), :reading).all())
+    :view(map, view) => :found(open_store(map.path(), :reading).find(view.camera().region()))
+    :ray(map, aim) => :hit(open_store(map.path(), :reading).cast(aim.ray()))
+    :history(map) => :recalled(open_store(map.path(), :reading).history())
     :check(map) => :checked(check(map.path()))
   }
 }

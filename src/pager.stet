@@ -72,9 +72,8 @@ fn wait_for_turn(folder: io.Folder, access: Access) -> io.Lock {
   folder.lock(shared: access == :reading)
 }
 
-// Waits until there's no writer, and if this is a writer, no reader either. `held` is the folder,
-// if the caller has opened it already.
-pub fn open(path: Path, access: Access, take held: io.Folder? = none) -> Pager {
+// Waits until there's no writer, and if this is a writer, no reader either.
+pub fn open(take folder: io.Folder, access: Access) -> Pager {
   claim before recover(_, _, _) { access == :writing }
   claim if succeeds {
     result.changed.is_empty() and result.header == result.saved_header
@@ -88,7 +87,6 @@ pub fn open(path: Path, access: Access, take held: io.Folder? = none) -> Pager {
     }
   }
 
-  folder = take held else store_files.open_folder(path, access)
   lock = wait_for_turn(folder, access)
   file = store_files.open_pages(folder, access)
 

@@ -9,17 +9,19 @@ with Fs, Disk, FileInfo, FileControl = FakeDisk.new()
 
 fn map_folder() -> io.Folder { io.Folder.open_to_edit("map") }
 
+pub fn open_map(access: Access) -> Pager { open(store_files.open_folder("map", access), access) }
+
 fn marked(mark: u8) -> Page { Page { kind: :summary, body: [mark] } }
 
 // Returns the mark of each page after the header.
 fn marks() -> List<u8> {
-  pages = open("map", :reading)
+  pages = open_map(:reading)
   List.filled_by(pages.page_count() - 1, index => pages.peek(index + 1).body[0])
 }
 
 // Changes the marks from 1, 2 to 3, 4, 5.
 fn change_all() -> Commit {
-  var pages = open("map", :writing)
+  var pages = open_map(:writing)
   pages.put(1, marked(3))
   pages.change(2).body[0] = 4
   _ = pages.allocate(marked(5))
@@ -48,7 +50,7 @@ test "a commit saves its pages, and leaves no journal" {
 
 test "changes that aren't committed are dropped" {
   create("map", [marked(1)])
-  var pages = open("map", :writing)
+  var pages = open_map(:writing)
   pages.put(1, marked(9))
   _ = take pages
   expect marks() == [1]
@@ -56,19 +58,19 @@ test "changes that aren't committed are dropped" {
 
 test "free pages are used again before the file grows" {
   create("map", [marked(1), marked(2)])
-  var pages = open("map", :writing)
+  var pages = open_map(:writing)
   pages.release(1)
   pages.release(2)
   _ = pages.commit()
 
-  var later = open("map", :writing)
+  var later = open_map(:writing)
   expect List.filled_by(3, _ => later.allocate(marked(0))) == [2, 1, 3]
 }
 
 test "readers share a store, and a writer has it to itself" {
   create("map", [marked(1)])
   holder = each(Access.all)
-  _pages = open("map", holder)
+  _pages = open_map(holder)
   expect io.lock("map/", wait: 1s) fails io.Error { reason: :busy, .. }
   if holder == :reading {
     expect marks() == [1]
@@ -82,7 +84,7 @@ fn keep_reading(start: Duration, query_time: Duration) {
   _ = tasks.sleep(start)
   end = Clock.monotonic() + 10s
   while Clock.monotonic() < end {
-    _pages = open("map", :reading)
+    _pages = open_map(:reading)
     _ = tasks.sleep(query_time)
   }
 }
@@ -91,7 +93,7 @@ fn keep_reading(start: Duration, query_time: Duration) {
 fn writer_wait(start: Duration) -> Duration {
   _ = tasks.sleep(start)
   asked = Clock.monotonic()
-  _ = open("map", :writing)
+  _ = open_map(:writing)
   Clock.monotonic() - asked
 }
 
@@ -130,7 +132,7 @@ test "a reader sees an interrupted change, and a writer finishes it" {
   create("map", [marked(1), marked(2)])
   interrupt_change()
   expect marks() == [3, 4, 5] and io.exists("map/journal")
-  _ = open("map", :writing)
+  _ = open_map(:writing)
   expect marks() == [3, 4, 5] and not io.exists("map/journal")
 }
 
@@ -144,7 +146,7 @@ test "a power cut leaves all of a change or none, and all if it was confirmed" {
 
   seen = marks()
   expect seen == [3, 4, 5] or (seen == [1, 2] and not is_confirmed)
-  _ = open("map", :writing)
+  _ = open_map(:writing)
   expect marks() == seen
 }
 
@@ -165,7 +167,7 @@ test "no part of a damaged journal is applied" {
   interrupt_change()
   kept = each(0, page_size, 4 * page_size, 5 * page_size - 1)
   Fs.files["map/journal"].truncate(kept)
-  expect open("map", :writing) fails Damaged { problem: "the journal is corrupt" }
+  expect open_map(:writing) fails Damaged { problem: "the journal is corrupt" }
   expect io.read("map/pages") == before
 }
 
@@ -175,7 +177,7 @@ test "a journal with a changed bit in any page isn't applied, and a reader doesn
   interrupt_change()
   position = each(0..5)
   Fs.files["map/journal"][position * page_size + 16] ^= 1
-  expect open("map", each(Access.all)) fails Damaged { problem: "the journal is corrupt" }
+  expect open_map(each(Access.all)) fails Damaged { problem: "the journal is corrupt" }
   expect io.read("map/pages") == before and io.exists("map/journal")
 }
 
@@ -227,7 +229,7 @@ type Edit = mark(from_end: Small, Small) | grow(Small)
 type Edits = List<Edit> where it.size <= 3
 
 fn commit_edits(edits: [Edit]) -> Commit {
-  var pages = open("map", :writing)
+  var pages = open_map(:writing)
   for step in edits {
     match step {
       :mark(from_end, mark) => pages.put(pages.page_count() - 1 - from_end, marked(mark))
@@ -277,9 +279,9 @@ test "a journal is used only if each page that it would replace or cut off is it
 
   for access in Access.all {
     if is_own {
-      expect open("map", access) succeeds
+      expect open_map(access) succeeds
     } else {
-      expect open("map", access) fails ForeignJournal {}
+      expect open_map(access) fails ForeignJournal {}
       expect io.read("map/pages") == backup and io.read("map/journal") == left
     }
   }
@@ -297,7 +299,7 @@ test "a journal doesn't cut down a longer backup, or write past the end of a sho
   io.save("map/pages", own)
   leave_journal([:mark(0, 1)])
   io.save("map/pages", backup)
-  expect open("map", each(Access.all)) fails ForeignJournal {}
+  expect open_map(each(Access.all)) fails ForeignJournal {}
 }
 
 type Progress = unwritten | half_written | zeroed | misplaced | written
@@ -328,7 +330,7 @@ test "a store's own journal is finished, however far each of its pages got" (
 
   io.save("map/pages", pages[..3 * page_size + added_bytes])
   expect marks() == [0, 1, 2]
-  _ = open("map", :writing)
+  _ = open_map(:writing)
   expect io.read("map/pages") == after and not io.exists("map/journal")
 }
 
@@ -342,13 +344,13 @@ test "a store's own journal is finished, however often the power is cut while th
   leave_journal([:mark(1, 0), :mark(0, 1), :grow(2)])
   for (changes, seed) in cuts {
     Disk.power_loss_after = changes
-    _ = open("map", :writing) catch io.Error(_) {}
+    _ = open_map(:writing) catch io.Error(_) {}
     Disk.restart(seed)
     Disk.power_loss_after = -1
     expect marks() == [0, 1, 2]
   }
 
-  _ = open("map", :writing)
+  _ = open_map(:writing)
   expect marks() == [0, 1, 2] and not io.exists("map/journal")
 }
 
@@ -369,7 +371,7 @@ test "a journal that an earlier version left is still finished" {
   )
   io.save("map/journal", Page { kind: :journal_header, body }.image(0) + images)
   expect marks() == [3, 4, 5]
-  _ = open("map", :writing)
+  _ = open_map(:writing)
   expect marks() == [3, 4, 5] and not io.exists("map/journal")
 }
 
@@ -392,18 +394,18 @@ test "a journal has to start with its own header" {
   (_, header) = try page.from_image(io.read("map/journal")[..page_size])
   impostor = each(Page { ..header, kind: :summary }, Page { ..header, body: [] })
   Fs.files["map/journal"][..page_size].copy_from(impostor.image(0))
-  expect open("map", :writing) fails Damaged { problem: "the journal is corrupt" }
+  expect open_map(:writing) fails Damaged { problem: "the journal is corrupt" }
 }
 
 test "a journal that can't be read isn't taken for a missing one" {
   create("map", [marked(1)])
   io.make_folders("map/journal")
-  expect open("map", each(Access.all)) fails io.Error { reason: :is_folder, .. }
+  expect open_map(each(Access.all)) fails io.Error { reason: :is_folder, .. }
 }
 
 test "a page that's in use is never handed out as a free one" {
   create("map", [marked(1)])
-  var pages = open("map", :writing)
+  var pages = open_map(:writing)
   pages.release(1)
   pages.change(1).kind = each(page.Kind.objects, :ids, :branch, :summary)
   expect pages.allocate(marked(2)) fails Damaged { problem: "page 1 is listed as free, but isn't" }
@@ -419,7 +421,7 @@ test "a new store doesn't replace an old one, or inherit its journal" {
 
 // Marks page 1, and records a step whose object has that mark as its id.
 fn mark_and_record(mark: u8) -> Commit {
-  var pages = open("map", :writing), draft = Draft()
+  var pages = open_map(:writing), draft = Draft()
   pages.put(1, marked(mark))
   draft.note(Alteration { id: mark, before: none, after: block(0, 0, 0, 1) })
   revision = Revision.adding(pages.history(), :add, draft)
@@ -427,7 +429,7 @@ fn mark_and_record(mark: u8) -> Commit {
 }
 
 fn recorded_marks() -> List<u64> {
-  pages = open("map", :reading)
+  pages = open_map(:reading)
   pages.history().steps.map(step => pages.alterations(step)[0].id)
 }
 
@@ -448,7 +450,7 @@ test "a power cut leaves the pages and the history both changed, or neither" {
 
   seen = (marks(), recorded_marks())
   expect seen == ([2], [1, 2]) or (seen == ([1], [1]) and not is_confirmed)
-  _ = open("map", :writing)
+  _ = open_map(:writing)
   expect (marks(), recorded_marks()) == seen
 }
 
@@ -457,7 +459,7 @@ test "a reader sees a step that's only in the journal, and a writer saves it" {
   _ = mark_and_record(1)
   leave_recorded_journal(2)
   expect recorded_marks() == [1, 2] and not io.exists("map/history.2.step")
-  _ = open("map", :writing)
+  _ = open_map(:writing)
   expect recorded_marks() == [1, 2] and not io.exists("map/journal")
 }
 
@@ -468,7 +470,7 @@ test "a journal whose step is cut off or changed is corrupt" {
   for at in 2 * page_size..whole.size {
     for damaged in [copy whole[..at], whole[..at] + [whole[at] ^ 1] + whole[at + 1..]] {
       io.save("map/journal", damaged)
-      expect open("map", :writing) fails Damaged { problem: "the journal is corrupt" }
+      expect open_map(:writing) fails Damaged { problem: "the journal is corrupt" }
     }
   }
 }

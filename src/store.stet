@@ -40,14 +40,14 @@ fn Summary.page(self) -> Page { Page { kind: :summary, body: bytes.encode(self) 
 pub type Store { pages: Pager, root: Cube? }
   claim if @root is some(root) { root.is_on_grid() }
 
-pub fn create(folder: Path) {
-  pager.create(folder, [Summary {}.page(), octree.empty_root(), index.empty_root()])
+pub fn create(path: Path) {
+  pager.create(path, [Summary {}.page(), octree.empty_root(), index.empty_root()])
 }
 
-pub fn open(folder: Path, access: Access, take held: io.Folder? = none) -> Store {
+pub fn open(take folder: io.Folder, access: Access) -> Store {
   claim before pager.recover(_, _, _) { access == :writing }
 
-  pages = pager.open(folder, access, held)
+  pages = pager.open(folder, access)
   summary = bytes.try_decode<Summary>(pages.peek(summary_page).body)
     else fail damaged_page(summary_page, "isn't a summary")
   Store { pages, root: summary.root.map(number => Cube.numbered(number)) }

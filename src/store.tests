@@ -8,8 +8,8 @@ import ./samples { Corner, block, box_between }
 
 with Fs, Disk, FileInfo, FileControl = FakeDisk.new()
 
-fn writer() -> Store { open("map", :writing) }
-fn reader() -> Store { open("map", :reading) }
+fn writer() -> Store { open(store_files.open_folder("map", :writing), :writing) }
+fn reader() -> Store { open(store_files.open_folder("map", :reading), :reading) }
 
 fn locate(id: Id) -> Filed {
   var store = reader()
