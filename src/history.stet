@@ -73,9 +73,12 @@ pub fn History.without_steps_through(self, number: Int) -> History? {
   History { steps: @steps[dropped..], done_count: @done_count - dropped }
 }
 
-pub table Direction | past_tense: Str {
-  undo              | "undid"
-  redo              | "redid"
+pub type State = done | undone
+
+// `covers` is the state that a step has to be in for a trip to take it.
+pub table Direction | past_tense: Str | covers: State {
+  undo              | "undid"         | :done
+  redo              | "redid"         | :undone
 }
 
 // An undo or a redo. It reverses or repeats these steps in this order, and leaves that history.

@@ -4,13 +4,10 @@ import bytes
 import crc
 import io
 import ./alteration { Alteration, Draft }
-import ./history { Action, History, Step }
+import ./history { Action, History, State, Step }
+import ./history_damage { DamagedHistory }
 import ./page { Page }
 import ./store_files { index_name, step_name, steps_on_disk }
-
-// Unlike other damage, this can be put right by dropping the history. If it's in the file of a done
-// step, `done_step` is that step's number, and the later steps can be kept.
-pub data DamagedHistory { problem: Text, done_step: Size? = none }
 
 // What one change does to the history. If it adds a step, that's the last, and these are its
 // records. Otherwise there are none.
@@ -79,10 +76,10 @@ pub fn read_index(folder: io.Folder) -> History {
   image = store_files.read_if_present(folder, index_name) else {
     // A store from an earlier version has none of these files.
     if steps_on_disk(folder).is_empty() { return History {} }
-    fail DamagedHistory { problem: "the list of steps is missing" }
+    fail DamagedHistory.list(:missing)
   }
 
-  decode_index(image) else fail DamagedHistory { problem: "the list of steps is corrupt" }
+  decode_index(image) else fail DamagedHistory.list(:corrupt)
 }
 
 fn decode_index(image: [u8]) -> History? {
@@ -90,19 +87,19 @@ fn decode_index(image: [u8]) -> History? {
   if content.kind == :history { bytes.try_decode<History>(content.body) } else { none }
 }
 
-pub fn read_step(folder: io.Folder, step: Step) -> List<Alteration> {
+// The step's state is only for reporting damage.
+pub fn read_step(folder: io.Folder, step: Step, state: State) -> List<Alteration> {
   records = store_files.read_if_present(folder, step_name(step.number))
-    else fail damaged_step(step, "is missing")
-  decode_step(step, records)
+    else fail DamagedHistory.step(step.number, state, :missing)
+  decode_step(step, state, records)
 }
 
-pub fn decode_step(step: Step, records: [u8]) -> List<Alteration> {
+pub fn decode_step(step: Step, state: State, records: [u8]) -> List<Alteration> {
   claim if succeeds { crc.crc64(0, records) == step.checksum }
 
-  if checksum_of(records) != step.checksum { fail damaged_step(step, "is corrupt") }
-  alteration.decode(records) else fail damaged_step(step, "is corrupt")
-}
+  if checksum_of(records) != step.checksum {
+    fail DamagedHistory.step(step.number, state, :corrupt)
+  }
 
-fn damaged_step(step: Step, problem: Str) -> DamagedHistory {
-  DamagedHistory { problem: "step {step.number} {problem}" }
+  alteration.decode(records) else fail DamagedHistory.step(step.number, state, :corrupt)
 }

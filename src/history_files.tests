@@ -16,7 +16,7 @@ fn record_arrivals(ids: [u64]) {
 }
 
 fn read_all() -> List<Alteration> {
-  read_index(map_folder()).steps.flat_map(step => read_step(map_folder(), step))
+  read_index(map_folder()).steps.flat_map(step => read_step(map_folder(), step, :done))
 }
 
 test "a folder starts with no steps, and they read back as they were saved" {
@@ -61,5 +61,5 @@ test "any harm to a file of the history is reported" (harm: Harm, is_index: Bool
     :replace_with_other_step => Fs.files[name] = io.read("map/history.1.step")
   }
 
-  expect read_all() fails DamagedHistory { .. }
+  expect read_all() fails DamagedHistory(_)
 }

@@ -8,7 +8,8 @@ import ./btree
 import ./command_line { Command }
 import ./commands
 import ./history { NeededForRedo }
-import ./history_files { DamagedHistory }
+import ./history_damage { DamagedHistory }
+import ./history_files
 import ./input { BadLine, NoSelection }
 import ./journal { ForeignJournal }
 import ./output

@@ -1,5 +1,5 @@
 // What each command prints when it succeeds.
-import ./history { History, Step, Trip }
+import ./history { History, State, Step, Trip }
 import ./notation
 import ./pager { Commit }
 import ./store { Filed, Object }
@@ -69,8 +69,8 @@ fn print_trip(trip: Trip, commit: Commit) {
 
 fn print_history(history: History) {
   for at, step in history.steps {
-    state = if at < history.done_count { "done" } else { "undone" }
-    Console.print("{step_text(step)} {state}")
+    state: State = if at < history.done_count { :done } else { :undone }
+    Console.print("{step_text(step)} {state.name}")
   }
 }
 

@@ -5,7 +5,7 @@
 import bytes { Bytes }
 import io
 import ./alteration { Alteration }
-import ./history { History, Step }
+import ./history { History, State, Step }
 import ./history_files { Revision }
 import ./journal { ForeignJournal, Journal }
 import ./page { Page, PageNumber, damaged_page, page_size }
@@ -151,12 +151,12 @@ pub fn Pager.history(self) -> History {
   @unfinished?.history else history_files.read_index(@folder)
 }
 
-pub fn Pager.alterations(self, step: Step) -> List<Alteration> {
+pub fn Pager.alterations(self, step: Step, state: State) -> List<Alteration> {
   if @unfinished is some(revision) and revision.added_step() == step {
-    return history_files.decode_step(step, revision.records)
+    return history_files.decode_step(step, state, revision.records)
   }
 
-  history_files.read_step(@folder, step)
+  history_files.read_step(@folder, step, state)
 }
 
 // Returns a copy of a page without caching it, so that a scan of any size needs little memory.

@@ -430,7 +430,7 @@ fn mark_and_record(mark: u8) -> Commit {
 
 fn recorded_marks() -> List<u64> {
   pages = open_map(:reading)
-  pages.history().steps.map(step => pages.alterations(step)[0].id)
+  pages.history().steps.map(step => pages.alterations(step, :done)[0].id)
 }
 
 fn leave_recorded_journal(mark: u8) {

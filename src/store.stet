@@ -12,7 +12,8 @@ import ./btree { Tree }
 import ./cubes { Cube, CubeNumber }
 import ./geometry { MapBounds, Point, point }
 import ./history { Action, Direction, History, Trip }
-import ./history_files { DamagedHistory, Revision }
+import ./history_damage { DamagedHistory }
+import ./history_files { Revision }
 import ./journal { Journal }
 import ./node { Key }
 import ./page { Damaged, Page, damaged_page }

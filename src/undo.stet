@@ -69,13 +69,7 @@ fn Store.net_effect(self, trip: Trip) -> NetEffect {
       if is_route(trip, id, boxes) { leads(net, id, boxes[0], boxes[done]) }
     }
 
-    // An undo covers only done steps, and meets the newest first.
-    alterations = @pages.alterations(step) catch DamagedHistory(damage) {
-      done_step = if trip.direction == :undo { some(step.number) } else { none }
-      fail DamagedHistory { ..damage, done_step }
-    }
-
-    chain_step(edit net, alterations, trip.direction)
+    chain_step(edit net, @pages.alterations(step, trip.direction.covers), trip.direction)
   }
 
   net
@@ -102,7 +96,9 @@ fn chain_step(edit net: NetEffect, alterations: [Alteration], direction: Directi
       }
     }
 
-    if not alteration.chain(edit net, recorded.directed(direction)) { fail mismatch(recorded.id) }
+    if not alteration.chain(edit net, recorded.directed(direction)) {
+      fail DamagedHistory.mismatch(recorded.id)
+    }
   }
 }
 
@@ -156,18 +152,17 @@ fn Store.alter(edit self, net: NetEffect) {
 
 fn Store.find_as_expected(edit self, id: Id, expected: MapBounds?) -> Filed? {
   found = @look_up(id)
-  if found?.object.bounds != expected { fail mismatch(id) }
+  if found?.object.bounds != expected { fail DamagedHistory.mismatch(id) }
   found
-}
-
-fn mismatch(id: Id) -> DamagedHistory {
-  DamagedHistory { problem: "object {id} isn't as the steps expect" }
 }
 
 // Fails unless every done step could be undone, and every undone step redone.
 pub fn Store.check_history(self) {
   history = @history()
-  for direction in Direction.all {
+
+  // The first damage that's found gets the advice. So the done steps come first, and the newest of
+  // them first, since forgetting through that one drops the older ones and keeps the later ones.
+  for direction in [Direction.undo, :redo] {
     trip = history.longest_trip(direction) else return
     if not trip.steps.is_empty() { @check_start_of(@net_effect(trip)) }
   }
@@ -181,13 +176,13 @@ fn Store.check_start_of(self, take net: NetEffect) {
     (key, value) => {
       object = decode_object(key, value)
       if net.swap_remove(object.id) is some(change) and change.before != object.bounds {
-        fail mismatch(object.id)
+        fail DamagedHistory.mismatch(object.id)
       }
     },
   )
 
   for absent_id, change in net {
-    if change.before is not none { fail mismatch(absent_id) }
+    if change.before is not none { fail DamagedHistory.mismatch(absent_id) }
   }
 }
 

@@ -1,7 +1,7 @@
 // What a command says when it fails.
 import ./command_line { Command }
 import ./history { NeededForRedo }
-import ./history_files { DamagedHistory }
+import ./history_damage { DamagedHistory }
 import ./input { BadLine }
 import ./page { Damaged }
 import ./pager { Unconfirmed }
@@ -36,7 +36,7 @@ pub fn needed_for_redo(step: NeededForRedo) -> Text {
 pub fn damaged_store(damage: Damaged) -> Text { "the store is damaged: {damage.problem}" }
 
 pub fn damaged_history(damage: DamagedHistory, command: Command) -> Text {
-  "the history is damaged: {damage.problem}. {forget_advice(command, damage)}"
+  "the history is damaged: {damage.problem()}. {damage.advice(command is :forget(..))}"
 }
 
 pub const foreign_journal =
@@ -44,15 +44,4 @@ pub const foreign_journal =
 
 pub fn unconfirmed(save: Unconfirmed) -> Text {
   "{save.cause}. Look whether the change was made before you repeat it"
-}
-
-fn forget_advice(command: Command, damage: DamagedHistory) -> Text {
-  if damage.done_step is some(number) {
-    "Use `scenery forget --through {number}` to drop it and any earlier steps. "
-      + "That keeps the objects and any later steps"
-  } else if command is :forget(..) {
-    "Use plain `scenery forget`, without --through, to drop the whole history and keep the objects"
-  } else {
-    "Use `scenery forget` to drop the history and keep the objects"
-  }
 }

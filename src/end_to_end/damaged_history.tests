@@ -113,6 +113,14 @@ test "the advice on an old damaged step keeps the later ones" with scenarios {
   })
 }
 
+test "of several damaged steps, check reports the newest that's done" with scenarios {
+  with_four_steps(() => {
+    _ = output_of("undo map --through 3")
+    for number in 1..=4 { write_file("map/history.{number}.step", "rubbish") }
+    expect run_command("check map") == done_step_damage(2, "corrupt")
+  })
+}
+
 type Condition = sound | corrupt | missing
 type StepNumber = Int where 1 <= it <= 4
 
