@@ -47,14 +47,14 @@ pub fn Tree.get(self, edit pages: Pager, key: Key) -> List<u8>? {
   pages.inspect(leaf, content => some(copy node.value(content, try node.find(content, key))))
 }
 
-// Adds a record, or replaces the one with that key. Replacing changes only its leaf.
+// Adds an entry, or replaces the one with that key. Replacing changes only its leaf.
 pub fn Tree.put(self, edit pages: Pager, key: Key, value: [u8]) {
   (leaf, path) = @descend(edit pages, key)
   slot = node.put(edit pages.change(leaf), key, value)
   @split_upward(edit pages, leaf, slot, path)
 }
 
-// Splits a node if the record that was just put in `new_slot` overfilled it, and then its parent.
+// Splits a node if the entry that was just put in `new_slot` overfilled it, and then its parent.
 fn Tree.split_upward(
   self,
   edit pages: Pager,
@@ -75,7 +75,7 @@ fn Tree.split_upward(
   @split_upward(edit pages, parent, slot, path)
 }
 
-// Moves the root's records to a new page, which becomes the root's only child. Returns the root.
+// Moves the root's entries to a new page, which becomes the root's only child. Returns the root.
 fn Tree.push_root_down(self, edit pages: Pager) -> PageNumber {
   old_root = pages.peek(@root)
   var new_root = Page { kind: :branch, height: old_root.height + 1 }
@@ -84,7 +84,7 @@ fn Tree.push_root_down(self, edit pages: Pager) -> PageNumber {
   @root
 }
 
-// Returns false if there's no record with that key.
+// Returns false if there's no entry with that key.
 pub fn Tree.remove(self, edit pages: Pager, key: Key) -> Bool {
   (leaf, path) = @descend(edit pages, key)
   slot = pages.inspect(leaf, content => node.find(content, key)) else return false
@@ -135,7 +135,7 @@ fn Tree.pull_root_up(self, edit pages: Pager) {
   pages.release(only_child)
 }
 
-// Whether a record is anywhere below a node, whatever the keys in the branches say.
+// Whether an entry is anywhere below a node, whatever the keys in the branches say.
 pub spec fn is_below(stored: [Page], number: Int, height: Int, key: Key, value: [u8]) -> Bool {
   decreases height
 
@@ -149,7 +149,7 @@ pub spec fn is_below(stored: [Page], number: Int, height: Int, key: Key, value: 
   }
 }
 
-// Whether each record below a branch lies between the keys on either side of its child.
+// Whether each entry below a branch lies between the keys on either side of its child.
 spec fn is_ordered_below(stored: [Page], number: Int, height: Int) -> Bool {
   decreases height
 
@@ -201,14 +201,14 @@ pub fn Tree.leaf(self, pages: Pager, number: PageNumber) -> Page { @node_at(page
 // Lists the leaves in order, and skips any page whose range of keys isn't wanted. Both ends of a
 // range are included. Only branches are read.
 pub fn Tree.leaves(self, pages: Pager, is_wanted: fn(Key, Key) -> Bool) -> List<PageNumber> {
-  // They have only the tree's records.
+  // They have only the tree's entries.
   claim every stored: List<Page>, key: Key, value: List<u8> {
     if succeeds and peeks_agree(stored) and is_among(stored, result, key, value) {
       @has(stored, key, value)
     }
   }
 
-  // A record is only left out if some range around its key isn't wanted.
+  // An entry is only left out if some range around its key isn't wanted.
   claim every stored: List<Page>, key: Key, value: List<u8> {
     if succeeds
         and peeks_agree(stored)
@@ -275,7 +275,7 @@ fn Tree.leaves_below(
   leaves
 }
 
-// Visits the records of those leaves, in order.
+// Visits the entries of those leaves, in order.
 pub fn Tree.scan<E>(
   self,
   pages: Pager,

@@ -38,7 +38,7 @@ fn scanned(pages: Pager, low: Int = 0, high: Int = Int.max_value()) -> List<Int>
   numbers
 }
 
-test "a tree of three levels has every record, in order" {
+test "a tree of three levels has every entry, in order" {
   var pages = empty_tree()
   numbers = shuffled(9000, 1)
   fill(edit pages, numbers)
@@ -59,13 +59,13 @@ test "a scan reads only the leaves around its range" (low: u8, seed: u64) {
   expect found.count(number => low <= number <= Int(low) + 10) == 11 and found.size <= 2 * 63
 }
 
-test "records that come in order leave pages three quarters full" {
+test "entries that come in order leave pages three quarters full" {
   var pages = empty_tree()
   fill(edit pages, List.filled_by(480, index => index))
   expect pages.page_count() == 2 + 10
 }
 
-test "replacing a record changes one page" {
+test "replacing an entry changes one page" {
   var pages = empty_tree()
   fill(edit pages, shuffled(500, 1))
   _ = pages.commit()

@@ -82,8 +82,8 @@ claim never uses history_files.start except [pager.create]
 // All input comes through one function, so no command goes around its rule about the last line.
 claim never uses Stdin except [input.for_each_line]
 
-// A record only gets into a tree through these, so no box goes around the rules for filing it.
-claim never uses btree.Tree.put except [store.Store.file, store.Store.index]
+// An entry only gets into a tree through these, so no box goes around the rules for filing it.
+claim never uses btree.Tree.put except [store.Store.file, store.Store.set_cube_of]
 
 // Only `run` opens a store, and it prints nothing, so no store is locked while output is waiting.
 claim never uses pager.open except [commands.run]

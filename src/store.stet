@@ -85,7 +85,7 @@ fn decode_point(value: [u8], at: Int) -> Point? {
 
 fn decode_object(key: Key, value: [u8]) -> Object {
   claim every object: Object {
-    if succeeds { is_record_of(key, value, object) == (object == result) }
+    if succeeds { is_entry_of(key, value, object) == (object == result) }
   }
 
   id = u64.wrap(key.1)
@@ -103,7 +103,7 @@ fn Store.file(edit self, cube: Cube, object: Object) {
   proved require cube.is_on_grid() and cube.holds(object.bounds)
   claim if succeeds { Tree.put returned _ }
   claim before Tree.put(tree, _, key, value) {
-    tree == octree and key.0 == cube.number and is_record_of(key, value, object)
+    tree == octree and key.0 == cube.number and is_entry_of(key, value, object)
   }
 
   claim if succeeds { @root is some(root) and root.spans(cube.number) }
@@ -123,14 +123,14 @@ fn Store.file(edit self, cube: Cube, object: Object) {
   }
 }
 
-fn Store.index(edit self, id: Id, cube: Cube) {
+fn Store.set_cube_of(edit self, id: Id, cube: Cube) {
   claim before Tree.put(tree, _, _, _) { tree == index }
 
   index.put(edit @pages, index_key(id), node.number_value(cube.number))
 }
 
 fn Store.erase(edit self, tree: Tree, key: Key) {
-  if not tree.remove(edit @pages, key) { panic("the record was just located") }
+  if not tree.remove(edit @pages, key) { panic("the entry was just located") }
 }
 
 pub fn Store.locate(edit self, id: Id) -> Filed {
@@ -202,7 +202,7 @@ pub fn Store.add(take self, objects: [Object]) -> Commit {
   @commit(:add, draft)
 }
 
-// Each tree gets its records in its own order, which leaves its pages fuller.
+// Each tree gets its entries in its own order, which leaves its pages fuller.
 fn Store.insert(edit self, objects: [Object]) {
   var homes = List<Filed>()
   for object in in_id_order(objects) {
@@ -213,7 +213,7 @@ fn Store.insert(edit self, objects: [Object]) {
     if index.get(edit @pages, index_key(object.id)) is not none { fail Refusal.taken(object.id) }
 
     cube = cubes.home_of(object.bounds)
-    @index(object.id, cube)
+    @set_cube_of(object.id, cube)
     homes.push(Filed { cube, object })
   }
 
@@ -291,14 +291,14 @@ pub fn Store.place(take self, objects: [Object]) -> Moves {
 fn Store.move(edit self, filed: Filed, bounds: MapBounds) -> Bool {
   proved require filed.cube.is_on_grid()
   claim if succeeds { result == not filed.cube.holds(bounds) }
-  claim if filed.cube.holds(bounds) { Tree.remove never called and Store.index never called }
+  claim if filed.cube.holds(bounds) { Tree.remove never called and Store.set_cube_of never called }
   claim before Store.file(_, cube, _) { cube == filed.cube or not filed.cube.holds(bounds) }
 
   // The new box is filed. If that's in another cube, the old box goes and the index is told.
   claim if succeeds {
     any Store.file(_, cube, object) returned _ {
       object == Object { id: filed.object.id, bounds }
-        and (cube == filed.cube or Store.index(_, object.id, cube) returned _)
+        and (cube == filed.cube or Store.set_cube_of(_, object.id, cube) returned _)
     }
   }
 
@@ -311,7 +311,7 @@ fn Store.move(edit self, filed: Filed, bounds: MapBounds) -> Bool {
   is_refiled = home != filed.cube
   if is_refiled {
     @erase(octree, octree_key(filed.cube, id))
-    @index(id, home)
+    @set_cube_of(id, home)
   }
 
   @file(home, Object { id, bounds })
@@ -343,21 +343,21 @@ fn Store.delete(edit self, filed: Filed) {
   @erase(index, index_key(filed.object.id))
 }
 
-spec fn is_record_of(key: Key, value: [u8], object: Object) -> Bool {
+spec fn is_entry_of(key: Key, value: [u8], object: Object) -> Bool {
   u64.wrap(key.1) == object.id and decode_bounds(value) == object.bounds
 }
 
 // Whether any leaf of the octree has this object.
 spec fn is_stored(stored: [Page], object: Object) -> Bool {
   any key: Key, value: List<u8> {
-    octree.has(stored, key, value) and is_record_of(key, value, object)
+    octree.has(stored, key, value) and is_entry_of(key, value, object)
   }
 }
 
 // Whether the octree is in order, and each object is under the root and inside its cube.
 spec fn is_sound(stored: [Page], root: Cube?) -> Bool {
   octree.is_ordered(stored) and every key: Key, value: List<u8>, object: Object {
-    if octree.has(stored, key, value) and is_record_of(key, value, object) {
+    if octree.has(stored, key, value) and is_entry_of(key, value, object) {
       is_well_filed(root, key.0, object)
     }
   }
@@ -388,7 +388,7 @@ pub fn Store.find(self, region: Region) -> List<Object> {
     if peeks_agree(stored)
         and is_sound(stored, @root)
         and octree.has(stored, key, value)
-        and is_record_of(key, value, object)
+        and is_entry_of(key, value, object)
         and region.touches(object.bounds) {
       btree.is_among(stored, leaves, key, value)
     }
@@ -407,7 +407,7 @@ pub fn Store.find(self, region: Region) -> List<Object> {
     invariant every stored: List<Page>, key: Key, value: List<u8>, object: Object {
       if peeks_agree(stored)
           and btree.is_among(stored, leaves[..done], key, value)
-          and is_record_of(key, value, object)
+          and is_entry_of(key, value, object)
           and region.touches(object.bounds) {
         found.has(object)
       }
@@ -451,7 +451,7 @@ fn matches_in(leaf: Page, region: Region) -> List<Object> {
 
 spec fn is_in_leaf(leaf: Page, count: Int, object: Object) -> Bool {
   any slot in 0..count {
-    is_record_of(node.key_in(leaf, slot), node.value_in(leaf, slot), object)
+    is_entry_of(node.key_in(leaf, slot), node.value_in(leaf, slot), object)
   }
 }
 
@@ -502,7 +502,7 @@ pub fn Store.cast(self, ray: Ray) -> List<Hit> {
 fn Store.check_filing(self, leaf: Page) {
   claim every object: Object {
     every slot in 0..node.count(leaf) {
-      if succeeds and is_record_of(node.key_in(leaf, slot), node.value_in(leaf, slot), object) {
+      if succeeds and is_entry_of(node.key_in(leaf, slot), node.value_in(leaf, slot), object) {
         is_well_filed(@root, node.key_in(leaf, slot).0, object)
       }
     }
@@ -536,7 +536,7 @@ pub fn Store.check(self) -> Census {
     invariant every stored: List<Page>, key: Key, value: List<u8>, object: Object {
       if peeks_agree(stored)
           and btree.is_among(stored, leaves[..done], key, value)
-          and is_record_of(key, value, object) {
+          and is_entry_of(key, value, object) {
         is_well_filed(@root, key.0, object)
       }
     }

@@ -23,7 +23,12 @@ pub fn Store.travel(take self, trip: Trip) -> Commit {
 }
 
 // Whether a step's alterations say that an object went from one box to another.
-spec fn records(alterations: [Alteration], id: Id, before: MapBounds?, after: MapBounds?) -> Bool {
+spec fn is_change_in(
+  alterations: [Alteration],
+  id: Id,
+  before: MapBounds?,
+  after: MapBounds?,
+) -> Bool {
   (before == after or any recorded in alterations { recorded.id == id })
     and every recorded in alterations {
       recorded.id != id or (recorded.before == before and recorded.after == after)
@@ -38,8 +43,8 @@ spec fn should_lead(
   to: MapBounds?,
 ) -> Bool {
   match direction {
-    :undo => records(alterations, id, to, from)
-    :redo => records(alterations, id, from, to)
+    :undo => is_change_in(alterations, id, to, from)
+    :redo => is_change_in(alterations, id, from, to)
   }
 }
 
