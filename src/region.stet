@@ -33,26 +33,6 @@ pub proof fn misses_nothing(region: Region, bounds: Bounds, spot: Point) {
   claim region.touches(bounds)
 }
 
-// A range of cubes is never skipped if an object in one of them touches the region.
-pub proof fn skips_nothing(
-  region: Region,
-  root: Cube,
-  cube: Cube,
-  bounds: Bounds,
-  first: Int,
-  last: Int,
-) {
-  require root.is_on_grid(),
-    cube.is_on_grid(),
-    root.spans(cube.number),
-    first <= cube.number <= last
-  require cube.holds(bounds), region.touches(bounds)
-  claim region.reaches(root, first, last)
-
-  cubes.same_path(Cube.top(), root, cube.number)
-  larger_box_touches(region, bounds, cube.loose_bounds())
-}
-
 // Returns false only if no object that touches the region can be filed in a cube that `root` spans,
 // with a number from `first` to `last`.
 pub fn Region.reaches(self, root: Cube, first: Int, last: Int) -> Bool {

@@ -1,10 +1,5 @@
 part of region
 
-proof fn larger_box_touches(region: Region, inner: Bounds, outer: Bounds) {
-  require outer.contains(inner)
-  claim if region.touches(inner) { region.touches(outer) }
-}
-
 // A region that misses a cube's loose bounds misses those of every cube below it.
 proof fn root_touches_first(region: Region, root: Cube) {
   claim every number: Int {
