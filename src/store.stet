@@ -151,6 +151,10 @@ fn Store.look_up(edit self, id: Id) -> Filed? {
 
 // Returns the objects in order of id, and refuses two that share one.
 fn in_id_order(objects: [Object]) -> List<Object> {
+  claim if succeeds {
+    every object in objects { result.has(object) }
+  }
+
   sorted = objects.sorted_by(object => object.id)
   for at in 1..sorted.size {
     if sorted[at].id == sorted[at - 1].id { fail Refusal.repeated(sorted[at].id) }
@@ -246,18 +250,7 @@ pub fn Store.shift(take self, ids: [Id], offset: Point) -> Moves {
 
   claim before Pager.commit(_) { moves_were_noted() }
 
-  selected = selection(ids)
-  var refiled = 0, draft = Draft()
-  for done, id in selected {
-    invariant every moved in selected[..done] { was_shifted(moved, offset) }
-
-    filed = @locate(id)
-    bounds = geometry.shifted(filed.object.bounds, offset) else fail Refusal.off_map(id)
-    if @move(filed, bounds) { refiled += 1 }
-    draft.note(Alteration { id, before: filed.object.bounds, after: bounds })
-  }
-
-  Moves { objects: selected.size, refiled, commit: @commit(:move, draft) }
+  @move_group(:move, selection(ids), id => id, (_, from) => geometry.shifted(from, offset))
 }
 
 spec fn was_placed(object: Object) -> Bool {
@@ -274,17 +267,37 @@ pub fn Store.place(take self, objects: [Object]) -> Moves {
 
   claim before Pager.commit(_) { moves_were_noted() }
 
-  var refiled = 0, draft = Draft()
-  sorted = in_id_order(objects)
-  for done, object in sorted {
-    invariant every placed in sorted[..done] { was_placed(placed) }
+  @move_group(:place, in_id_order(objects), object => object.id, (object, _) => object.bounds)
+}
 
-    filed = @locate(object.id)
-    if @move(filed, object.bounds) { refiled += 1 }
-    draft.note(Alteration { id: object.id, before: filed.object.bounds, after: object.bounds })
+// `new_box` is given a member and its old box, and returns none if it would leave the map.
+fn Store.move_group<T>(
+  take self,
+  action: Action,
+  group: [T],
+  id_of: fn(T) -> Id,
+  new_box: fn(T, MapBounds) -> MapBounds?,
+) -> Moves {
+  claim before Pager.commit(_) {
+    every member in group {
+      any Store.move(_, filed, bounds) returned _ {
+        filed.object.id == id_of(member) and new_box(member, filed.object.bounds) == bounds
+      }
+    }
   }
 
-  Moves { objects: objects.size, refiled, commit: @commit(:place, draft) }
+  claim before Pager.commit(_) { moves_were_noted() }
+
+  var refiled = 0, draft = Draft()
+  for member in group {
+    id = id_of(member)
+    filed = @locate(id)
+    bounds = new_box(member, filed.object.bounds) else fail Refusal.off_map(id)
+    if @move(filed, bounds) { refiled += 1 }
+    draft.note(Alteration { id, before: filed.object.bounds, after: bounds })
+  }
+
+  Moves { objects: group.size, refiled, commit: @commit(action, draft) }
 }
 
 // Returns whether the object had to be re-filed.
