@@ -1,4 +1,4 @@
-// What the store does with its history.
+// Undoing and redoing steps.
 part of store
 
 // Undoes or redoes a trip's steps. Each object goes straight to its final box, so where it was in
@@ -159,36 +159,6 @@ fn Store.find_as_expected(edit self, id: Id, expected: MapBounds?) -> Filed? {
   found = @look_up(id)
   if found?.object.bounds != expected { fail DamagedHistory.mismatch(id) }
   found
-}
-
-// Fails unless every done step could be undone, and every undone step redone.
-pub fn Store.check_history(self) {
-  history = @history()
-
-  // The first damage that's found gets the advice. So the done steps come first, and the newest of
-  // them first, since forgetting through that one drops the older ones and keeps the later ones.
-  for direction in [Direction.undo, :redo] {
-    trip = history.longest_trip(direction) else return
-    if not trip.steps.is_empty() { @check_start_of(@net_effect(trip)) }
-  }
-}
-
-// The steps often cover the whole map, and then a scan is far quicker than a lookup for each.
-fn Store.check_start_of(self, take net: NetEffect) {
-  octree.scan(
-    @pages,
-    (_, _) => true,
-    (key, value) => {
-      object = decode_object(key, value)
-      if net.swap_remove(object.id) is some(change) and change.before != object.bounds {
-        fail DamagedHistory.mismatch(object.id)
-      }
-    },
-  )
-
-  for absent_id, change in net {
-    if change.before is not none { fail DamagedHistory.mismatch(absent_id) }
-  }
 }
 
 // The other steps' files are removed without being read, so their size and damage don't matter.
