@@ -160,8 +160,3 @@ fn Store.find_as_expected(edit self, id: Id, expected: MapBounds?) -> Filed? {
   if found?.object.bounds != expected { fail DamagedHistory.mismatch(id) }
   found
 }
-
-// The other steps' files are removed without being read, so their size and damage don't matter.
-pub fn Store.forget_all_but(take self, kept: History) -> Commit {
-  (take @pages).commit(Revision { history: kept })
-}
