@@ -241,9 +241,9 @@ fn commit_edits(edits: [Edit]) -> Commit {
 }
 
 // Makes a change whose pages are written but not synced, so that its journal is left.
-fn leave_journal(edits: [Edit]) {
+fn leave_journal(change: fn() -> Commit) {
   Disk.syncs_before_failure = 2
-  expect commit_edits(edits).delay is not none
+  expect change().delay is not none
   Disk.syncs_before_failure = none
 }
 
@@ -266,7 +266,7 @@ test "a journal is used only if each page that it would replace or cut off is it
   io.save("map/pages", start)
   _ = commit_edits(finished)
   before = io.read("map/pages")
-  leave_journal([first] + rest)
+  leave_journal(() => commit_edits([first] + rest))
   (after, left) = (io.read("map/pages"), io.read("map/journal"))
   io.save("map/pages", backup)
 
@@ -297,7 +297,7 @@ test "a journal doesn't cut down a longer backup, or write past the end of a sho
   longer = io.read("map/pages")
   (own, backup) = each((shorter, longer), (longer, shorter))
   io.save("map/pages", own)
-  leave_journal([:mark(0, 1)])
+  leave_journal(() => commit_edits([:mark(0, 1)]))
   io.save("map/pages", backup)
   expect open_map(each(Access.all)) fails ForeignJournal {}
 }
@@ -311,7 +311,7 @@ test "a store's own journal is finished, however far each of its pages got" (
 ) {
   create("map", [Page { kind: :summary, body: List.filled(page.max_body_size, 1) }, marked(2)])
   var pages = io.read("map/pages")
-  leave_journal([:mark(1, 0), :mark(0, 1), :grow(2)])
+  leave_journal(() => commit_edits([:mark(1, 0), :mark(0, 1), :grow(2)]))
   after = io.read("map/pages")
 
   pages.grow_to(after.size, 0)
@@ -341,7 +341,7 @@ test "a store's own journal is finished, however often the power is cut while th
 ) {
   create("map", [marked(1), marked(2)])
   Disk.garbles_torn_writes = true
-  leave_journal([:mark(1, 0), :mark(0, 1), :grow(2)])
+  leave_journal(() => commit_edits([:mark(1, 0), :mark(0, 1), :grow(2)]))
   for (changes, seed) in cuts {
     Disk.power_loss_after = changes
     _ = open_map(:writing) catch io.Error(_) {}
@@ -375,17 +375,24 @@ test "a journal that an earlier version left is still finished" {
   expect marks() == [3, 4, 5] and not io.exists("map/journal")
 }
 
+// Tries each byte of the journal from `start` on.
+fn expect_any_cut_or_flip_is_corrupt(start: Int) {
+  whole = io.read("map/journal")
+  expect whole.size > start
+  for at in start..whole.size {
+    for damaged in [copy whole[..at], whole[..at] + [whole[at] ^ 1] + whole[at + 1..]] {
+      io.save("map/journal", damaged)
+      for access in Access.all {
+        expect open_map(access) fails Damaged { problem: "the journal is corrupt" }
+      }
+    }
+  }
+}
+
 test "a journal whose fingerprints are cut off or changed is corrupt, and not an earlier version's" {
   create("map", [marked(1), marked(2)])
   interrupt_change()
-  whole = io.read("map/journal")
-  expect whole.size > 5 * page_size
-  for at in 5 * page_size..whole.size {
-    for damaged in [copy whole[..at], whole[..at] + [whole[at] ^ 1] + whole[at + 1..]] {
-      io.save("map/journal", damaged)
-      expect marks() fails Damaged { problem: "the journal is corrupt" }
-    }
-  }
+  expect_any_cut_or_flip_is_corrupt(5 * page_size)
 }
 
 test "a journal has to start with its own header" {
@@ -433,12 +440,6 @@ fn recorded_marks() -> List<u64> {
   pages.history().steps.map(step => pages.alterations(step, :done)[0].id)
 }
 
-fn leave_recorded_journal(mark: u8) {
-  Disk.syncs_before_failure = 2
-  expect mark_and_record(mark).delay is not none
-  Disk.syncs_before_failure = none
-}
-
 test "a power cut leaves the pages and the history both changed, or neither" {
   create("map", [marked(0)])
   _ = mark_and_record(1)
@@ -457,7 +458,7 @@ test "a power cut leaves the pages and the history both changed, or neither" {
 test "a reader sees a step that's only in the journal, and a writer saves it" {
   create("map", [marked(0)])
   _ = mark_and_record(1)
-  leave_recorded_journal(2)
+  leave_journal(() => mark_and_record(2))
   expect recorded_marks() == [1, 2] and not io.exists("map/history.2.step")
   _ = open_map(:writing)
   expect recorded_marks() == [1, 2] and not io.exists("map/journal")
@@ -465,14 +466,8 @@ test "a reader sees a step that's only in the journal, and a writer saves it" {
 
 test "a journal whose step is cut off or changed is corrupt" {
   create("map", [marked(0)])
-  leave_recorded_journal(1)
-  whole = io.read("map/journal")
-  for at in 2 * page_size..whole.size {
-    for damaged in [copy whole[..at], whole[..at] + [whole[at] ^ 1] + whole[at + 1..]] {
-      io.save("map/journal", damaged)
-      expect open_map(:writing) fails Damaged { problem: "the journal is corrupt" }
-    }
-  }
+  leave_journal(() => mark_and_record(1))
+  expect_any_cut_or_flip_is_corrupt(2 * page_size)
 }
 
 test "a new store doesn't drop an old one's history, or inherit it" {
