@@ -1,13 +1,10 @@
 #!/bin/sh
 # Puts another store in the place of one that's being changed, and checks that the change stays whole.
 set -eu
+. "$(dirname "$0")/helpers.sh"
 
-road_at() {
-  awk -v z="$1" 'BEGIN { for (i = 0; i < 50000; i++) print i, i * 9 ",0," z, i * 9 + 1 ",2," z + 1 }'
-}
-
-road_at 0 > group
-road_at 500 > moved
+road 50000 0 > group
+road 50000 500 > moved
 
 for swapped in folder link; do
   for signal in CONT KILL; do
@@ -18,16 +15,10 @@ for swapped in folder link; do
     cp -r map untouched
     if [ "$swapped" = link ]; then mv map old; ln -s old map; fi
 
-    : > said
-    "$PROGRAM" move map --stdin --by 0,0,500 < group > said 2>&1 &
-    mover=$!
-    while [ ! -e map/journal ] && [ ! -s said ]; do :; done
-    kill -STOP "$mover" 2> /dev/null || true
+    start_until_journal group move map --stdin --by 0,0,500
+    send STOP
     if [ "$swapped" = link ]; then ln -sfn backup map; else mv map old; mv backup map; fi
-    kill "-$signal" "$mover" 2> /dev/null || true
-    code=0
-    wait "$mover" || code=$?
-    [ "$code" = 0 ] || [ "$signal $code" = "KILL 137" ] || { cat said; exit 1; }
+    finish_with "$signal"
 
     diff -r untouched map/
     "$PROGRAM" list old | cmp - moved
