@@ -1,8 +1,8 @@
 // Adding, moving, placing and removing objects.
 import server/scenarios { CommandResult, read_file_bytes, run_command }
 import ../main { on_new_machine }
-import ./machine { failure, output_of }
-import ./stores { reshaped, six_boxes, village, with_road, with_village }
+import ./machine { failure, files_in, output_of }
+import ./stores { reshaped, six_boxes, village, with_five_boxes, with_road, with_village }
 
 test "init prints nothing, and add says how many objects and pages it changed" with scenarios {
   (objects, count) = each((village, 3), (six_boxes, 6))
@@ -45,5 +45,31 @@ test "a refused command changes nothing" with scenarios {
     expect run_command("move map 1 --by 1,0").exit_code == 2
     expect run_command("init map") == failure(3, `"map/pages": it already exists`)
     expect read_file_bytes("map/pages") == before
+  })
+}
+
+test "a group is refused whole, even if only its last object is at fault" with scenarios {
+  with_five_boxes(() => {
+    before = files_in("map")
+    expect run_command("add map", input: "7 0,0,0 1,1,1\n3 0,0,0 1,1,1\n")
+      == failure(1, "there's already an object 3")
+    expect run_command("move map 1 5 --by 9999980,0,0")
+      == failure(1, "object 5 would leave the map")
+    expect files_in("map") == before
+  })
+}
+
+test "a move up to the loose bounds changes one page, and a millimetre more re-files"
+    with scenarios {
+  with_five_boxes(() => {
+    expect output_of("move map 5 --by 17.23,0,0") == "moved 1, re-filed 0, changed 1 page\n"
+    expect output_of("show map 5").lines() == [
+      "5 37.23,0,3 38.23,1,4",
+      "cube side: 32.768",
+      "loose bounds: -27.306,-27.306,-27.306 38.23,38.23,38.23",
+    ]
+    expect output_of("move map 5 --by 0.001,0,0") == "moved 1, re-filed 1, changed 2 pages\n"
+    expect output_of("check map").lines()
+      == ["objects: 5", "occupied cubes: 2", "pages: 4 (0 free)", "root side: 131.072"]
   })
 }

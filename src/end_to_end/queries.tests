@@ -1,7 +1,7 @@
 // What `show`, `check`, `list`, `view` and `ray` print about a sound store.
 import server/scenarios { run_command }
 import ./machine { ids_in, output_of }
-import ./stores { with_store, with_village }
+import ./stores { with_five_boxes, with_store, with_village }
 
 test "show and check say how objects are filed" with scenarios {
   with_village(() => {
@@ -21,6 +21,15 @@ test "a ray lists what it meets, nearest first" with scenarios {
       == ["3 100,0,-6 400,12,6 100", "1 10,0,4 10.2,2.5,5 489.8"]
     expect output_of("ray map --from 500,1,4.5 --toward 501,1,4.5") == ""
     expect run_command("ray map --from 1,2,3 --toward 1,2,3").exit_code == 2
+  })
+}
+
+test "a ray lists the boxes that it grazes, and a view those that its ends cut" with scenarios {
+  with_five_boxes(() => {
+    expect output_of("ray map --from 30,0.5,1 --toward 29,0.5,1").lines()
+      == ["4 15,0,0 16,1,1 14", "3 10,0,1 11,1,2 19", "2 5,0,1 6,1,2 24", "1 0,0,1 1,1,2 29"]
+    expect output_of("view map --from 0,0.5,1.5 --toward 1,0.5,1.5 --near 2 --far 10")
+      == "2 5,0,1 6,1,2\n3 10,0,1 11,1,2\n"
   })
 }
 

@@ -61,3 +61,13 @@ pub fn with_gap_in_steps(scene: fn()) {
     scene()
   })
 }
+
+// Five of the six boxes, after some work on them.
+pub fn with_five_boxes(scene: fn()) {
+  with_store(six_boxes, () => {
+    _ = output_of("move map 1 2 3 --by 0,0,1")
+    _ = output_of("place map", "5 20,0,3 21,1,4\n")
+    _ = output_of("remove map 6")
+    scene()
+  })
+}
