@@ -18,7 +18,8 @@ expect_start() {
 }
 
 "$PROGRAM" init map
-"$PROGRAM" add map < objects
+"$PROGRAM" add map < objects > said
+expect_start "added 500000, changed [0-9]*,[0-9][0-9][0-9] pages$"
 "$PROGRAM" list map > listed
 cmp objects listed
 

@@ -22,3 +22,9 @@ for query in list "view --from -5,1,701 --toward 0,1,701 --far 9000" \
     [ "$(wc -l)" -eq 4999 ]
   }
 done
+
+# Output that can't be written is reported only after the change has been made.
+code=0
+"$PROGRAM" remove map 0 > /dev/full || code=$?
+[ "$code" = 101 ]
+[ "$("$PROGRAM" list map | wc -l)" -eq 4999 ]

@@ -1,7 +1,8 @@
-// A page file that is missing, corrupt or partly out of date.
+// A page file that is missing, corrupt or partly out of date, and a corrupt journal.
 import server/scenarios { CommandResult, run_command, write_file }
 import ../page
-import ./machine { damage, failure, history_damage, output_of, saved_pages }
+import ./errands { Errand }
+import ./machine { damage, failure, history_damage, output_of, saved_pages, state_of }
 import ./stores { signs, with_road, with_village }
 
 test "a missing or damaged store is reported" with scenarios {
@@ -113,5 +114,17 @@ test "check notices a nudge whose write was lost, but only while its step is kep
     expect run_command("check map") == history_damage("object 5 isn't as the steps expect")
     _ = output_of("forget map")
     expect saved_pages() == before and output_of("check map").starts_with("objects: 200\n")
+  })
+}
+
+test "a corrupt journal stops every command, until it's moved away" with scenarios {
+  errand = each(Errand.all)
+  with_road(() => {
+    before = state_of("map")
+    write_file("map/journal", "rubbish")
+    expect run_command(errand.arguments("map"), input: errand.input)
+      == damage("the journal is corrupt")
+    scenarios.remove_file("map/journal")
+    expect state_of("map") == before
   })
 }

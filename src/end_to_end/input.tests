@@ -15,6 +15,14 @@ test "a listing can be used as a selection, even if it's empty" with scenarios {
   })
 }
 
+test "a ray's lines can't be added or placed, since they end with a distance" with scenarios {
+  with_village(() => {
+    hits = output_of("ray map --from 0,1,4 --toward 1,1,4")
+    expect run_command(each("add map", "place map"), input: hits)
+      == failure(1, "line 1: expected an id and two corners, as in: 7 0,0,0 1.5,3,0.2")
+  })
+}
+
 test "ids on the command line and on standard input make one set" with scenarios {
   with_village(() => {
     expect output_of("move map 1 2 --stdin --by 0,1,0", "3\n1\n3\n").starts_with("moved 3,")

@@ -108,7 +108,9 @@ test "with room for just the journal, a change is made, and is copied later" wit
     added = add_with_room_for(7)
     expect added.exit_code == 0 and added.stderr.contains("the change is safe in the journal")
     expect output_of("list map").lines().size == 68
-    expect run_command("remove map 1").exit_code == 3
+    for command in ["remove map 1", "undo map", "forget map"] {
+      expect run_command(command).exit_code == 3
+    }
 
     leave_room(1 << 20)
     expect output_of("remove map 1") == "removed 1, changed 2 pages\n"
