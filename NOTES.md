@@ -31,7 +31,6 @@
 
 ## Other rules
 **Objects**
-- An object is an id and a box. Models and other properties are left to the editor.
 - The map reaches 10,000 km from the origin along each axis.
 - An id is any unsigned 64-bit number. `add` refuses one that's in use, and the other commands refuse
   one that isn't.
@@ -59,15 +58,13 @@
 - The root and the page file never shrink. Free pages are used again.
 - A change waits for other changes, and for the queries that have begun. A query waits only for a
   change, even one that's itself still waiting. Nobody waits for another command's input or output.
-- If a change reaches the journal but not the page file, as on a full disk, the command succeeds with
-  a warning. Queries see the change, and the next change finishes it first.
 - An `init` that fails may leave a folder with no store.
 
 **History**
 - A command that alters nothing leaves the history alone, and works even if that's damaged.
 - Steps are numbered from 1, and only forgetting all of them lets a number be used again. The undone
   steps that a new one drops don't count toward the 100 that are kept.
-- A store from before there was a history starts with an empty one.
+- A store that has no history files, as from an earlier build, has an empty history.
 - The N of `--through` is any run of digits, so 0 or a huge number exits with 1, and -1 with 2.
 - `history` and a new step need only the list of steps. An undo or a redo also needs the steps that it
   covers.
