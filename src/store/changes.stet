@@ -17,7 +17,10 @@ pub fn Store.add(take self, objects: [Object]) -> Commit {
 
   @insert(objects)
   var draft = Draft()
-  for object in objects {
+  for done, object in objects {
+    // Without this, the proof needs a long search.
+    invariant every noted in objects[..done] { was_noted(noted.id, none, noted.bounds) }
+
     draft.note(Alteration { id: object.id, before: none, after: object.bounds })
   }
 
