@@ -1,7 +1,8 @@
 // The files in a store's folder: their names, and how they're reached.
 //
 // Any of them may be a link to another name in the folder. The functions here follow it, and main
-// has claims that nothing goes around them. Just two things act on a name itself:
+// has claims that nothing goes around them. Only these act on a name itself:
+// - `init` needs its names to be free, so any link is in its way.
 // - Removing a journal or a step takes away the link, since the name that it leads to isn't the
 //   store's to remove.
 // - A journal is saved only where there's none, so a link in its place leads nowhere, and the save
